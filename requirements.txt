@@ -1,0 +1,1 @@
+# files: legacy/quoted_reply.py
