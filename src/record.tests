@@ -1,0 +1,64 @@
+import ./made_up { Fragment, text_of }
+import ./old_site { OldSite }
+
+fn words_of(record: Str) -> List<Text> { readings(record).map(reading => reading.words) }
+
+test "both styles are read" {
+  (style, record) =
+    each((Style.full_width, "回复 小明：「问」 答 "), (Style.half_width, `回复 小明:"问"  答 `))
+  expect readings(record)
+    == [Reading { style, nickname: "小明", quotation: "问", is_clipped: false, words: " 答 " }]
+}
+
+test "what the site couldn't have written isn't a reply" {
+  expect readings(
+    each(
+      "",
+      "问",
+      "回复 甲",
+      "回复 ：「问」答",
+      "回复 甲：「问",
+      `回复 甲：「问" 答`,
+      "回复 甲\n乙：「问」答",
+    )
+  ) == []
+  expect readings("回复 甲：「{"问".repeat(31)}」答") == []
+}
+
+test "a nickname may have colons and spaces in it" {
+  expect readings("回复 Re: 零：：「问」答").map(reading => reading.nickname) == ["Re: 零："]
+}
+
+test "an ellipsis is the site's only after 30 characters" {
+  expect readings("回复 甲：「唉……」答").map(reading => reading.quotation) == ["唉……"]
+  expect readings("回复 甲：「{"唉".repeat(30)}……」答").map(reading => reading.is_clipped) == [true]
+}
+
+test "a nested quotation gives a reading for each closing mark of the outer style" {
+  expect words_of("回复 乙：「回复 甲：「问」答」谢谢") == ["答」谢谢", "谢谢"]
+  expect words_of(`回复 乙：「回复 甲:"问" 答」谢谢`) == ["谢谢"]
+}
+
+test "punctuation alone finds the end of a nested quotation" {
+  is_mobile = each(false, true)
+  var record = "问".repeat(each(1, 20, 40))
+  for _ in 0..5 {
+    record = OldSite.write("甲", record, "所谓「答」", is_mobile)
+    expect likeliest(readings(record)).words == "所谓「答」"
+  }
+}
+
+test "whatever the old writer was given is one of the readings" (
+  parent: List<Fragment>,
+  words: List<Fragment>,
+  is_mobile: Bool,
+) {
+  record = OldSite.write("小明", text_of(parent), text_of(words), is_mobile)
+  parent_length = text_of(parent).char_count()
+  expect readings(record).any(reading => {
+    reading.nickname == "小明"
+      and reading.words == text_of(words)
+      and reading.quotation.char_count() == min(parent_length, 30)
+      and reading.is_clipped == (parent_length > 30)
+  })
+}
