@@ -18,3 +18,6 @@ pub table Fragment | text: Str {
 }
 
 pub fn text_of(fragments: [Fragment]) -> Text { fragments.map(fragment => fragment.text).join("") }
+
+// A moment early on 1 January 1970.
+pub fn minute(count: Int) -> Moment { Moment.epoch() + 1m * count }

@@ -1,0 +1,41 @@
+import ./made_up { minute }
+
+// The rows are out of order, and u2 takes the nickname that u1 gave up.
+const table_text = """
+  author,since,nickname
+  u1,1970-01-01T00:20:00Z,阿Ｑ
+  u2,1970-01-01T00:30:00Z,小明
+  u1,1970-01-01T08:40:00+08:00,老明
+  u1,1970-01-01T00:10:00Z,小明
+  """
+
+fn was_called(author: Str, nickname: Str, start: Int, end: Int) -> Bool {
+  Nicknames.parse(table_text).was_called(author, nickname, minute(start), minute(end))
+}
+
+test "a nickname lasts from its change to the next, both included" {
+  at = each(0..50)
+  expect was_called("u1", "小明", at, at) == (10 <= at <= 20)
+  expect was_called("u2", "小明", at, at) == (at >= 30)
+}
+
+test "every nickname that was held during a span counts" {
+  expect was_called("u1", each("小明", "阿Ｑ", "老明"), 15, 45)
+  expect not was_called("u1", each("小明", "老明"), 21, 39)
+}
+
+test "width doesn't matter" { expect was_called("u1", "阿Q", 25, 25) }
+
+test "an author who isn't in the table has no nickname" {
+  expect not was_called("u3", "小明", 0, 50)
+  expect Nicknames.parse(table_text).current("u3") is none
+}
+
+test "the current nickname is the latest" {
+  expect Nicknames.parse(table_text).current("u1") == "老明"
+}
+
+test "a damaged row is refused" {
+  row = each("u1,yesterday,小明", "u1,1970-01-01T00:10:00Z,", "u1,1970-01-01T00:10:00Z,「明」")
+  expect Nicknames.parse("author,since,nickname\n{row}\n") fails csv.RecordError { .. }
+}
