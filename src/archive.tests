@@ -1,0 +1,26 @@
+import ./made_up { minute }
+
+// The positions of the texts, all under answer 1, that a record under `answer` quotes.
+fn quoted(texts: [Text], reply: Str, answer: Int = 1) -> List<Size> {
+  archive =
+    Archive(texts.map(text => Comment { id: 1, answer: 1, author: "u1", posted: minute(0), text }))
+  record.readings(reply).flat_map(reading => archive.quoted_by(answer, reading))
+}
+
+test "a quotation that wasn't clipped is the whole comment" {
+  expect quoted(["同意", "同意你", "不同意", "同意"], "回复 甲：「同意」好") == [0, 3]
+}
+
+test "a clipped quotation is the start of a longer comment" {
+  start = "长".repeat(30)
+  expect quoted([start, start + "甲", "很" + start, start + "乙"], "回复 甲：「{start}……」好")
+    == [1, 3]
+}
+
+test "width doesn't matter" {
+  expect quoted(["好！", "好!", "好。"], each(`回复 甲:"好!" 嗯`, "回复 甲：「好！」嗯")) == [0, 1]
+}
+
+test "another answer's comments aren't found" {
+  expect quoted(["同意"], "回复 甲：「同意」好", answer: 2) == []
+}

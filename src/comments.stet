@@ -1,0 +1,45 @@
+// The site's export, which has one comment on each line, in JSON.
+import json { Json }
+
+pub data Comment is Json {
+  id: Int,
+  answer: Int,
+  author: Text,  // This is the account, which stays the same when its nickname changes.
+  posted: Moment,
+  text: Text,  // This is the record as it was stored.
+}
+
+pub type Problem = malformed(json.Error) | repeated_id(Int)
+pub data InvalidLine { line_number: Int, problem: Problem }
+
+pub InvalidLine is Shown {
+  fn text(self) -> LogLine {
+    match @problem {
+      :malformed(reason) => "line {@line_number}: {reason}"
+      :repeated_id(id) => "line {@line_number}: there's already a comment {id}"
+    }
+  }
+}
+
+// A damaged line fails the whole export. If it were skipped, a tie might look like a sure match.
+pub fn parse(export: Str) -> List<Comment> {
+  var comments = List<Comment>(), ids = Set<Int>()
+  for index, line in export.trim_prefix("\u{feff}").lines() {
+    if line.is_blank() { continue }
+    line_number = index + 1
+
+    // A plain `decode` would turn half a surrogate pair into U+FFFD, changing an author's words.
+    comment = json.decode_strict<Comment>(line, ignores_unknown_names: true) catch e {
+      fail InvalidLine { line_number, problem: :malformed(e) }
+    }
+
+    if ids.has(comment.id) {
+      fail InvalidLine { line_number, problem: :repeated_id(comment.id) }
+    }
+
+    ids.add(comment.id)
+    comments.push(comment)
+  }
+
+  comments
+}
