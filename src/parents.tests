@@ -1,0 +1,77 @@
+import ./comments { Comment }
+import ./made_up { minute }
+import ./old_site { OldSite }
+
+// u1 gives up 甲 at minute 10, and u3 takes it at minute 20.
+const table_text = """
+  author,since,nickname
+  u1,1970-01-01T00:00:00Z,甲
+  u2,1970-01-01T00:00:00Z,乙
+  u1,1970-01-01T00:10:00Z,丙
+  u3,1970-01-01T00:20:00Z,甲
+  """
+
+fn said(author: Str, at: Int, text: Str, answer: Int = 1) -> Comment {
+  Comment { id: at, answer, author, posted: minute(at), text }
+}
+
+fn recover_last(thread: List<Comment>) -> Reply? {
+  recover(Archive(thread), Nicknames.parse(table_text), thread.size - 1)
+}
+
+fn parent_of_last(thread: List<Comment>) -> Parent? { recover_last(thread)?.parent }
+
+fn reply_at(at: Int) -> Comment { said("u9", at, "回复 甲：「同意」为什么") }
+
+test "a comment with nothing pasted in front isn't a reply" {
+  expect recover_last([said("u1", 1, "同意")]) is none
+}
+
+test "the nickname tells two comments apart" {
+  expect parent_of_last([said("u1", 1, "同意"), said("u2", 2, "同意"), reply_at(3)]) == :found(0)
+}
+
+test "two comments that fit equally well are a tie, however recent one is" {
+  expect parent_of_last([
+    said("u1", 1, "同意"),
+    said("u2", 2, "同意"),
+    said("u1", 8, "同意"),
+    reply_at(9),
+  ]) == :uncertain(:tie, [0, 2])
+}
+
+test "a past nickname counts if the comment was ever shown with it" {
+  expect parent_of_last([said("u1", 1, "同意"), reply_at(15)]) == :found(0)
+  expect parent_of_last([said("u1", 11, "同意"), reply_at(15)]) == :uncertain(:wrong_nickname, [0])
+}
+
+test "a nickname that changed hands" {
+  expect parent_of_last([said("u1", 11, "同意"), said("u3", 21, "同意"), reply_at(22)]) == :found(1)
+  expect parent_of_last([said("u1", 1, "同意"), said("u3", 21, "同意"), reply_at(22)])
+    == :uncertain(:tie, [0, 1])
+}
+
+test "a later comment, or one under another answer, isn't a candidate" {
+  other = each(said("u1", 4, "同意"), said("u1", 1, "同意", answer: 2))
+  expect parent_of_last([other, reply_at(3)]) == :uncertain(:no_match, [])
+}
+
+test "a comment with the reply's timestamp is never the parent, but casts doubt" {
+  expect parent_of_last([said("u1", 3, "同意"), reply_at(3)]) == :uncertain(:same_time, [0])
+  expect parent_of_last([said("u1", 1, "同意"), said("u1", 3, "同意"), reply_at(3)])
+    == :uncertain(:tie, [0, 1])
+}
+
+test "a reply that begins with its own quotation doesn't answer itself" {
+  var text = "问"
+  for _ in 0..9 { text = OldSite.write("甲", text, "答", false) }
+  expect parent_of_last([said("u1", 1, text)]) == :uncertain(:no_match, [])
+}
+
+test "the parent decides where the author's words begin" {
+  reply = said("u2", 3, "回复 甲：「好」的」呢")
+  expect recover_last([said("u1", 1, "好"), reply])?.reading.words == "的」呢"
+  expect recover_last([said("u1", 1, "好」的"), reply])?.reading.words == "呢"
+  expect recover_last([said("u1", 1, "好」的"), said("u1", 2, "好"), reply])?.reading.words
+    == "的」呢"
+}
