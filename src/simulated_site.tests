@@ -1,11 +1,13 @@
 // Made-up people comment, reply and change their nicknames, and the old Python writes their
 // records. The site remembers what each reply really answered, to judge what's recovered.
+import random
 import ./archive { Archive }
 import ./comments { Comment }
 import ./made_up { Fragment, minute, text_of }
 import ./nicknames { Change, Nicknames }
 import ./old_site { OldSite }
 import ./parents
+import ./trees
 
 type Author = u1 | u2 | u3
 
@@ -116,4 +118,33 @@ test "a reply gets its real parent and words, unless another comment could have 
       expect reply.reading.words.ends_with(truth.words)
     }
   }
+}
+
+// The id and depth of each post below `parent`, in reading order.
+fn Site.outline(self, answer: Int, parent: Size?, depth: Int) -> List<(Int, Int)> {
+  var outline = List<(Int, Int)>()
+  for at, post in @posts {
+    sure_parent = if post.possible_parents is [only] { some(only) } else { none }
+    if post.comment.answer != answer or sure_parent != parent { continue }
+    outline.push((post.comment.id, depth))
+    outline.append(@outline(answer, at, depth + 1))
+  }
+
+  outline
+}
+
+test "the trees have every comment once, below its parent, however the files are ordered" (
+  steps: List<Step>,
+  seed: u32,
+) {
+  var site = Site()
+  for step in steps { site.apply(step) }
+
+  var rng = random.new(seed), export = site.posts.map(post => post.comment)
+  rng.shuffle(edit export)
+  rng.shuffle(edit site.changes)
+  nodes = trees.rebuild(Archive(export), Nicknames(site.changes))
+  expect nodes.size == export.size
+  expect nodes.map(node => (export[node.at].id, Int(node.depth)))
+    == site.outline(1, none, 0) + site.outline(2, none, 0)
 }
