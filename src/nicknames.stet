@@ -3,8 +3,7 @@ import csv
 import ./record
 import ./width
 
-type Nickname = Text
-  where record.is_nickname(it), "can't be empty, or have an opening quote or a line break in it"
+type Nickname = Text where record.is_nickname(it), "can't be empty or hold 「, \" or a line break"
 
 // An author took a nickname at this moment, and kept it until their next change.
 pub data Change { author: Text, since: Moment, nickname: Nickname }
