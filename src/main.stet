@@ -6,11 +6,16 @@ import ./archive { Archive }
 import ./comments
 import ./nicknames { Nicknames }
 import ./outline
+import ./rows
 import ./trees
 
 // Finds what each quoted reply was answering.
 type Command =
-  | trees(comments: cli.File, nicknames: cli.File)  // print the conversation trees
+  | trees(comments: cli.File, nicknames: cli.File, TreeOptions)  // print the conversation trees
+
+data TreeOptions {
+  json: Bool,  // print a line of JSON for each comment
+}
 
 Command is cli.Cli
 
@@ -38,15 +43,21 @@ fn print(output: Str) {
   }
 }
 
-fn print_trees(archive: Archive, nicknames: Nicknames) -> u8 {
+fn print_trees(archive: Archive, nicknames: Nicknames, options: TreeOptions) -> u8 {
   nodes = trees.rebuild(archive, nicknames)
-  print(outline.render(nodes, archive.comments, nicknames))
+  if options.json {
+    print(rows.render(nodes, archive.comments))
+  } else {
+    print(outline.render(nodes, archive.comments, nicknames))
+  }
+
   0
 }
 
 fn run(command: Command) -> u8 {
   match command {
-    :trees(export, table) => print_trees(read_archive(export), read_nicknames(table))
+    :trees(export, table, options) =>
+      print_trees(read_archive(export), read_nicknames(table), options)
   }
 }
 

@@ -2,7 +2,8 @@
 import json
 import server/scenarios { CommandResult, run_command, write_file }
 import ./comments { Comment }
-import ./made_up { minute }
+import ./made_up { Fragment, minute, text_of }
+import ./rows { Row }
 
 const sample_comments: Str = embed "../sample/comments.jsonl"
 const sample_nicknames: Str = embed "../sample/nicknames.csv"
@@ -73,6 +74,29 @@ test "an author who isn't in the table is shown by account, and replies to them 
     write_file("nicknames", "author,since,nickname\n")
     expect run_command("trees comments nicknames").stdout.lines()[2]
       == "  #2 u1 → uncertain (#1 fits, but not its author's nickname): 回复 甲：「问」答"
+  })
+}
+
+test "JSON has a row for each kind of comment" with scenarios {
+  with_records(["问", "回复 甲：「问」答", "问", `回复 甲:"问" 再答`], () => {
+    expect run_command("trees comments nicknames --json").stdout.lines() == [
+      `{"id":1,"answer":1,"author":"u1","kind":"comment","pasted":"","words":"问"}`,
+      `{"id":2,"answer":1,"author":"u1","kind":"reply","parent":1,`
+        + `"pasted":"回复 甲：「问」","words":"答"}`,
+      `{"id":3,"answer":1,"author":"u1","kind":"comment","pasted":"","words":"问"}`,
+      `{"id":4,"answer":1,"author":"u1","kind":"uncertain","doubt":"tie","candidates":[1,3],`
+        + `"pasted":"回复 甲:\"问\" ","words":"再答"}`,
+    ]
+  })
+}
+
+test "any words come out of the command as they went in" (start: List<Fragment>, rest: Text)
+    with scenarios {
+  words = text_of(start) + rest
+  with_records(["问", "回复 甲：「问」" + words, `回复 甲:"问" ` + words, "说" + words], () => {
+    lines = run_command("trees comments nicknames --json").stdout
+    expect lines.lines().map(line => json.decode<Row>(line).words)
+      == ["问", words, words, "说" + words]
   })
 }
 
