@@ -4,6 +4,7 @@ import io
 import system
 import ./archive { Archive }
 import ./comments
+import ./comparison
 import ./nicknames { Nicknames }
 import ./outline
 import ./rows
@@ -12,6 +13,7 @@ import ./trees
 // Finds what each quoted reply was answering.
 type Command =
   | trees(comments: cli.File, nicknames: cli.File, TreeOptions)  // print the conversation trees
+  | compare(comments: cli.File, nicknames: cli.File)             // compare with the old reader
 
 data TreeOptions {
   json: Bool,  // print a line of JSON for each comment
@@ -54,10 +56,17 @@ fn print_trees(archive: Archive, nicknames: Nicknames, options: TreeOptions) -> 
   0
 }
 
+fn print_comparison(archive: Archive, nicknames: Nicknames) -> u8 {
+  disagreements = comparison.compare(archive, nicknames)
+  print(comparison.render(disagreements, archive.comments.size))
+  if disagreements.is_empty() { 0 } else { 1 }
+}
+
 fn run(command: Command) -> u8 {
   match command {
     :trees(export, table, options) =>
       print_trees(read_archive(export), read_nicknames(table), options)
+    :compare(export, table) => print_comparison(read_archive(export), read_nicknames(table))
   }
 }
 

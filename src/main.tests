@@ -100,6 +100,13 @@ test "any words come out of the command as they went in" (start: List<Fragment>,
   })
 }
 
+test "compare exits with 1 only if the readers differ" with scenarios {
+  (words, exit_code) = each(("答", 0), ("答 ", 1))
+  with_records(["问", "回复 甲：「问」{words}"], () => {
+    expect run_command("compare comments nicknames").exit_code == exit_code
+  })
+}
+
 fn refusal(message: Str) -> CommandResult {
   CommandResult { exit_code: 2, stderr: "rethread: {message}\n" }
 }

@@ -9,3 +9,25 @@ python3 -B "$sample/make_up.py" | diff - "$sample/comments.jsonl"
 "$PROGRAM" trees "$sample/comments.jsonl" "$sample/nicknames.csv" > out
 grep -qxF '        #4 阿Ｑ → #3: 明明就是！' out
 test "$(grep -c uncertain out)" = 2
+
+code=0
+"$PROGRAM" compare "$sample/comments.jsonl" "$sample/nicknames.csv" > out || code=$?
+test "$code" = 1
+diff - out <<'END'
+#3 quotation
+  old: "回复 小明：「豆腐脑当然是咸的！"
+  new: "回复 小明：「豆腐脑当然是咸的！」甜的才好吃。"
+#3 words
+  old: "甜的才好吃。」那叫「豆花」，不是一回事。"
+  new: "那叫「豆花」，不是一回事。"
+#4 quotation
+  old: "回复 阿Ｑ：「回复 小明：「豆腐脑当然是咸的！"
+  new: "回复 阿Ｑ：「回复 小明：「豆腐脑当然是咸的！」甜的才好吃。"
+#4 clipped
+  old: false
+  new: true
+#4 words
+  old: "甜的才好吃。……」明明就是！"
+  new: "明明就是！"
+The readers agree on 9 of 11 comments.
+END

@@ -1,0 +1,49 @@
+import ./comments { Comment }
+import ./made_up { minute }
+
+// The report on records that 甲 posted one after another.
+fn report(records: [Text]) -> Text {
+  export = List.filled_by(records.size, at => Comment {
+    id: at + 1,
+    answer: 1,
+    author: "u1",
+    posted: minute(at),
+    text: records[at],
+  })
+
+  nicknames = Nicknames.parse("author,since,nickname\nu1,1970-01-01T00:00:00Z,甲\n")
+  render(compare(Archive(export), nicknames), records.size)
+}
+
+test "the readers agree on ordinary replies" {
+  parent = "好！".repeat(each(1, 15, 16))
+  expect report([parent, OldSite.write("甲", parent, "是吗？", each(false, true))])
+    == "The readers agree on 2 of 2 comments.\n"
+}
+
+test "an author's own ellipsis and indent are differences" {
+  expect report(["唉……", "回复 甲：「唉……」  怎么了"]).lines() == [
+    "#2 quotation",
+    `  old: "唉"`,
+    `  new: "唉……"`,
+    "#2 clipped",
+    "  old: true",
+    "  new: false",
+    "#2 words",
+    `  old: "怎么了"`,
+    `  new: "  怎么了"`,
+    "The readers agree on 1 of 2 comments.",
+  ]
+}
+
+test "a field that only one reader finds is a difference" {
+  OldSite.split.answer_next(Fields {
+    nickname: "乙",
+    quotation: none,
+    is_clipped: false,
+    words: "问",
+  })
+
+  expect report(["问"])
+    == "#1 nickname\n  old: \"乙\"\n  new: none\nThe readers agree on 0 of 1 comment.\n"
+}
