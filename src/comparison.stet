@@ -56,8 +56,9 @@ pub fn render(disagreements: [Disagreement], total: Size) -> Text {
     }
   }
 
-  output
-    + "The readers agree on {total - disagreements.size} of {total.with_noun("comment", "comments")}.\n"
+  agreed = total - disagreements.size
+  all = total.with_noun("comment", "comments")
+  output + "The readers agree on {agreed.with_commas()} of {all}.\n"
 }
 
 fn value_of(field: Field, fields: Fields) -> Text {

@@ -1,0 +1,114 @@
+#!/usr/bin/env python3
+"""Runs the built program on large made-up exports, whose real parents are known.
+
+An argument multiplies their sizes.
+"""
+
+import json
+import os
+import random
+import subprocess
+import sys
+from datetime import datetime, timedelta, timezone
+from pathlib import Path
+
+sys.dont_write_bytecode = True
+sys.path.insert(0, str(Path(__file__).resolve().parent.parent / "legacy"))
+import quoted_reply
+
+SCALE = int(sys.argv[1]) if len(sys.argv) > 1 else 1
+START = datetime(2015, 1, 1, tzinfo=timezone.utc)
+PHRASES = ["同意", "不对吧？", "所谓「常识」", "唉……", "😀", "\u3000", '他说:"好" ', "这个回答写得非常清楚，谢谢！\n"]
+rng = random.Random(1)
+
+
+class Site:
+    def __init__(self, authors):
+        self.now, self.comments, self.truths, self.nicknames = START, [], [], {}
+        self.table = ["author,since,nickname\n"]
+        for author in range(authors):
+            self.rename(author, f"网友{author}")
+
+    def tick(self):
+        self.now += timedelta(seconds=1)
+        return self.now.isoformat()
+
+    def rename(self, author, nickname):
+        self.nicknames[f"u{author}"] = nickname
+        self.table.append(f"u{author},{self.tick()},{nickname}\n")
+
+    def post(self, author, answer, parent, words):
+        id, text = len(self.comments), words
+        if parent is not None:
+            quoted = self.comments[parent]
+            nickname = self.nicknames[quoted["author"]]
+            text = quoted_reply.write(nickname, quoted["text"], words, mobile=rng.random() < 0.3)
+        comment = dict(id=id, answer=answer, author=f"u{author}", posted=self.tick(), text=text)
+        self.comments.append(comment)
+        self.truths.append((parent, words))
+        return id
+
+
+def run(command, *options):
+    arguments = [os.environ["PROGRAM"], command, "comments", "nicknames", *options]
+    done = subprocess.run(arguments, stdout=subprocess.PIPE)
+    return done.returncode, done.stdout.splitlines()
+
+
+def check(site, readers_differ):
+    """Runs each command on the site's export, and returns how many replies were uncertain."""
+    Path("comments").write_text("".join(json.dumps(each) + "\n" for each in site.comments))
+    Path("nicknames").write_text("".join(site.table), encoding="utf-8")
+
+    code, lines = run("trees", "--json")
+    rows = sorted(map(json.loads, lines), key=lambda row: row["id"])
+    assert code == 0
+    for row, comment, (parent, words) in zip(rows, site.comments, site.truths, strict=True):
+        assert row["id"] == comment["id"] and row["pasted"] + row["words"] == comment["text"], row
+        if row["kind"] == "uncertain":
+            assert row["doubt"] == "tie" and parent in row["candidates"], row
+            assert row["words"].endswith(words), row
+        else:
+            assert (row.get("parent"), row["words"]) == (parent, words), row
+
+    code, lines = run("trees")
+    assert code == 0 and len(lines) == len(rows) + len({row["answer"] for row in rows})
+
+    code, lines = run("compare")
+    agreed = len(rows) - len({line.split()[0] for line in lines if line.startswith(b"#")})
+    assert code == int(readers_differ)
+    assert lines[-1].decode() == f"The readers agree on {agreed:,} of {len(rows):,} comments."
+    return sum(row["kind"] == "uncertain" for row in rows)
+
+
+def busy_site(size):
+    site, threads = Site(authors=1000), {}
+    for _ in range(size):
+        author, answer = rng.randrange(1000), rng.randrange(size // 200)
+        if rng.random() < 0.02:
+            site.rename(author, f"网友{rng.randrange(1000)}")
+        thread = threads.setdefault(answer, [])
+        parent = rng.choice(thread) if thread and rng.random() < 0.7 else None
+        words = "".join(rng.choices(PHRASES, k=rng.randint(1, 5)))
+        thread.append(site.post(author, answer, parent, words))
+    return site
+
+
+def one_chain(size):
+    site, parent = Site(authors=size), None
+    for author in range(size):
+        parent = site.post(author, 1, parent, "接龙")
+    return site
+
+
+def everyone_agrees(size):
+    """Every comment has the same text, so only the nicknames tell them apart."""
+    site = Site(authors=size)
+    for author in range(size):
+        site.post(0, 1, site.post(author, 1, None, "同意"), "谢谢")
+    return site
+
+
+assert check(busy_site(100_000 * SCALE), readers_differ=True) < 1000 * SCALE
+assert check(one_chain(100_000 * SCALE), readers_differ=True) == 0
+assert check(everyone_agrees(2000 * SCALE), readers_differ=False) == 0
