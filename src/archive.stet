@@ -4,12 +4,12 @@ import ./record { Reading, quotation_length }
 import ./width
 
 // Whether the site, quoting this comment, would have pasted this quotation, in either width.
-pub fn quotes(reading: Reading, comment: Comment) -> Bool {
-  width.narrow(reading.quotation) == width.narrow(comment.text.first_chars(30))
+pub spec fn quotes(reading: Reading, comment: Comment) -> Bool {
+  width.narrowed(reading.quotation) == width.narrowed(comment.text.first_chars(30))
     and reading.is_clipped == (comment.text.char_count() > 30)
 }
 
-data Excerpt { answer: Int, narrowed: Text, is_clipped: Bool }
+data Excerpt { answer: Int, narrowed: List<Char>, is_clipped: Bool }
 
 fn excerpt_of(comment: Comment) -> Excerpt {
   Excerpt {

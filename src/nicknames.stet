@@ -21,7 +21,18 @@ pub fn Nicknames.parse(table_text: Str) -> Nicknames {
 }
 
 // Whether the author had this nickname, in either width, at any moment from `start` to `end`.
+pub spec fn Nicknames.had(self, author: Str, nickname: Str, start: Moment, end: Moment) -> Bool {
+  changes = @by_author.get(author) else return false
+  any change in changes {
+    width.narrowed(change.nickname) == width.narrowed(nickname)
+      and change.since <= end
+      and every other in changes { other.since <= change.since or other.since >= start }
+  }
+}
+
 pub fn Nicknames.was_called(self, author: Str, nickname: Str, start: Moment, end: Moment) -> Bool {
+  claim result == @had(author, nickname, start, end)
+
   changes = @by_author.get(author) else return false
   changes.any(change => {
     change.since <= end

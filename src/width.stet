@@ -1,21 +1,27 @@
 // The mobile site narrowed all that it pasted, so nicknames and quotations are compared narrowed.
 // This isn't NFKC, which would also turn "…" into three characters and so move the clip.
 
-pub fn narrow(text: Str) -> Text {
-  var narrowed = ""
-  for char in text.chars { narrowed.push_char(narrow_char(char)) }
-  narrowed
+pub spec fn narrowed(text: Str) -> [Char] { text.chars.remaining().map(narrow_char) }
+
+pub fn narrow(text: Str) -> List<Char> {
+  claim result == narrowed(text)
+
+  text.char_list().map(narrow_char)
 }
 
 // This is asked for every candidate for a parent, so it doesn't allocate.
 pub fn is_same(a: Str, b: Str) -> Bool {
-  var rest = b
-  for char in a.chars {
-    other = rest.next_char() else return false
+  claim result == (narrowed(a) == narrowed(b))
+
+  var left = a, right = b
+  while left.next_char() is some(char) {
+    invariant (narrowed(left) == narrowed(right)) == (narrowed(a) == narrowed(b))
+
+    other = right.next_char() else return false
     if narrow_char(char) != narrow_char(other) { return false }
   }
 
-  rest.is_empty()
+  right.is_empty()
 }
 
 fn narrow_char(char: Char) -> Char {
@@ -26,8 +32,8 @@ fn narrow_char(char: Char) -> Char {
   }
 }
 
-expect narrow("阿Ｑ：真的？\u{3000}（１）！～") == "阿Q:真的? (1)!~"
-expect narrow("「好。」……、") == "「好。」……、"
+expect narrow("阿Ｑ：真的？\u{3000}（１）！～") == "阿Q:真的? (1)!~".char_list()
+expect narrow("「好。」……、") == "「好。」……、".char_list()
 
 test "texts are the same if they narrow to the same" {
   texts = ["", "阿", "阿Q", "阿Ｑ", "阿q", "阿Q!"]
