@@ -27,6 +27,12 @@ pub fn Reading.pasted(self) -> Text {
   reply_mark + @nickname + @style.opening + @quotation + @style.ending(@is_clipped)
 }
 
+// Whether a reading's parts make up this record, character for character.
+pub spec fn Reading.spells(self, record: Str) -> Bool {
+  ellipsis = if @is_clipped { @style.ellipsis } else { "" }
+  record == "回复 " + @nickname + @style.opening + @quotation + ellipsis + @style.closing + @words
+}
+
 fn Style.ending(self, is_clipped: Bool) -> Text {
   if is_clipped { @ellipsis + @closing } else { @closing }
 }
@@ -34,7 +40,7 @@ fn Style.ending(self, is_clipped: Bool) -> Text {
 // Returns every reading that the site could have written, from the shortest quotation to the
 // longest. A record that has none isn't a reply.
 pub fn readings(record: Str) -> List<Reading> {
-  claim every reading in result { reading.pasted() + reading.words == record }
+  claim every reading in result { reading.spells(record) }
 
   addressed = record.strip_prefix(reply_mark) else return []
   for style in Style.all {
