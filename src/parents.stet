@@ -64,8 +64,12 @@ fn choose(archive: Archive, nicknames: Nicknames, reply_at: Size, readings: [Rea
     range_list(0, archive.comments.size).map(at => fit(archive, nicknames, reply_at, readings, at))
   claim readings.has(result.reading)
 
+  // The author's words begin just after the quotation of the parent.
+  claim if result.parent is :found(at) {
+    at < fits.size and quotes(result.reading, archive.comments[at])
+  }
+
   // A comment is the parent exactly when it's earlier, and it alone fits in full.
-  claim if result.parent is :found(at) { at < fits.size }
   claim every at, comment in archive.comments {
     (result.parent is :found(parent) and parent == at)
       == (comment.posted < archive.comments[reply_at].posted
@@ -119,6 +123,12 @@ fn choose(archive: Archive, nicknames: Nicknames, reply_at: Size, readings: [Rea
 // A comment that one of a reply's readings quotes.
 data Match { at: Size, reading_at: Size, has_nickname: Bool }
 
+spec fn Match.is_quoted(self, comments: [Comment], readings: [Reading]) -> Bool {
+  @reading_at < readings.size
+    and @at < comments.size
+    and quotes(readings[@reading_at], comments[@at])
+}
+
 spec fn Match.fit(self) -> Int {
   if @has_nickname { 2 } else { 1 }
 }
@@ -131,7 +141,7 @@ fn matches(
 ) -> List<Match> {
   require reply_at < archive.comments.size
   claim every each in result {
-    each.reading_at < readings.size
+    each.is_quoted(archive.comments, readings)
       and each.fit() <= fit(archive, nicknames, reply_at, readings, each.at)
   }
 
@@ -184,8 +194,7 @@ fn best_matches(
 ) -> List<Match> {
   require reply_at < archive.comments.size
   claim every each in result {
-    each.reading_at < readings.size
-      and each.at < archive.comments.size
+    each.is_quoted(archive.comments, readings)
       and each.fit() == fit(archive, nicknames, reply_at, readings, each.at)
   }
 

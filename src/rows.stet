@@ -1,7 +1,7 @@
 // Writes the trees for a program, with a line of JSON for each comment.
 import json { Json }
 import ./comments { Comment }
-import ./parents { Doubt, Reply }
+import ./parents { Doubt }
 import ./trees { Node }
 
 pub type Kind = comment | reply | uncertain
@@ -20,10 +20,26 @@ pub data Row is Json {
 }
 
 pub fn render(nodes: [Node], comments: [Comment]) -> Text {
-  nodes.map(node => json.encode(row_of(comments[node.at], node.reply, comments)) + "\n").join("")
+  proved require every node in nodes { node.is_faithful(comments) }
+
+  nodes.map(node => json.encode(row_of(node, comments)) + "\n").join("")
 }
 
-fn row_of(comment: Comment, recovered: Reply?, comments: [Comment]) -> Row {
+fn row_of(node: Node, comments: [Comment]) -> Row {
+  proved require node.is_faithful(comments)
+  spec stored = comments[node.at]
+  claim result.id == stored.id and result.pasted + result.words == stored.text
+  claim if result.parent is some(id) {
+    any parent in comments {
+      parent.id == id and parent.answer == stored.answer and parent.posted < stored.posted
+    }
+  }
+
+  claim if node.reply?.parent is some(:uncertain(_, _)) {
+    result.kind == :uncertain and result.parent is none
+  }
+
+  comment = comments[node.at]
   var row = Row {
     id: comment.id,
     answer: comment.answer,
@@ -31,7 +47,7 @@ fn row_of(comment: Comment, recovered: Reply?, comments: [Comment]) -> Row {
     words: comment.text,
   }
 
-  reply = recovered else return row
+  reply = node.reply else return row
   row.pasted = reply.reading.pasted()
   row.words = reply.reading.words
   match reply.parent {
