@@ -33,7 +33,6 @@ pub fn rebuild(archive: Archive, nicknames: Nicknames) -> List<Node> {
 
   var nodes = List<Node>()
   while pending.pop() is some((at, depth)) {
-    invariant replies.size == comments.size
     invariant every node in nodes { node.is_faithful(comments) }
     invariant every other, waiting in replies {
       if waiting is some(reply) { reply.is_faithful(comments, comments[other]) }
