@@ -93,11 +93,12 @@ pub fn likeliest(readings: [Reading]) -> Reading {
 }
 
 fn Reading.is_balanced(self) -> Bool {
-  // A straight quote looks the same at both ends, so only a colon shows that it opens.
-  opening = match @style {
-    :full_width => "「"
-    :half_width => `:"`
+  match @style {
+    :full_width => @quotation.count("「") <= @quotation.count("」")
+    :half_width => {
+      // A straight quote looks the same at both ends, so only a colon shows that it opens.
+      opened = @quotation.count(`:"`)
+      opened <= @quotation.count(`"`) - opened
+    }
   }
-
-  @quotation.count(opening) <= @quotation.count(@style.closing)
 }

@@ -62,3 +62,8 @@ test "whatever the old writer was given is one of the readings" (
       and reading.is_clipped == (parent_length > 30)
   })
 }
+
+test "reported speech in a lost parent doesn't swallow the author's words" {
+  record = OldSite.write("甲", `他说："好"。`, `我看"不好" 吧`, each(false, true))
+  expect likeliest(readings(record)).words == `我看"不好" 吧`
+}
