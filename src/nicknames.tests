@@ -39,3 +39,8 @@ test "a damaged row is refused" {
   row = each("u1,yesterday,小明", "u1,1970-01-01T00:10:00Z,", "u1,1970-01-01T00:10:00Z,「明」")
   expect Nicknames.parse("author,since,nickname\n{row}\n") fails csv.RecordError { .. }
 }
+
+test "two changes at the same moment both count" {
+  tied = Nicknames.parse(table_text + "\nu2,1970-01-01T00:30:00Z,小红\n")
+  expect tied.was_called("u2", each("小明", "小红"), minute(50), minute(50))
+}
