@@ -17,3 +17,23 @@
    author's nicknames are in the table.
 5. Every comment appears in the trees exactly once.
 6. The comparison reports every field on which the old reader and the new one differ.
+
+## Other rules
+- A record is a reply only if the old writer could have made it. One whose quotation is too long or
+  never closes is an ordinary comment, and one that a person typed in the site's format is a reply.
+- A nickname isn't empty, and has no `「`, straight double quote of either width, or line break.
+- Nicknames and quotations match in either width, but otherwise exactly.
+- A comment whose author had the nickname fits better than one whose author didn't. Nothing else
+  breaks a tie.
+- At the moment of a change, both nicknames count. Two changes at the same moment both count, until
+  the next.
+- If tied comments disagree on where the quotation ends, the shortest is taken, so `words` may begin
+  with some of the quotation, but lacks nothing.
+- If no comment fits, the quotation ends at the first closing mark where its own marks balance. That
+  is a guess, since a stray mark can mislead it, so the whole record is always given too.
+- Trees are ordered by answer, then time, then id. An uncertain reply starts its own tree, and keeps
+  its replies.
+- The outline shows an author's latest nickname, or their account if the table has none. It spells
+  control characters as `\n` or `\u001b`, and stops indenting at 20 levels.
+- A damaged line, a repeated id or text that isn't Unicode fails the run before anything is printed.
+  Unknown fields and columns are ignored.
