@@ -39,9 +39,10 @@ With `--json`, each comment is a line whose `kind` is `comment`, `reply` (with a
       new: "明明就是！"
     The readers agree on 9 of 11 comments.
 
-The exit code is 1 if `compare` finds a difference, and 2 for bad input. A million comments take
-about ten seconds and a gigabyte. Identical comments under one answer take quadratic time: 20,000 of
-them, each with a reply, take ten seconds too.
+The exit code is 1 if `compare` finds a difference, and 2 for bad input or lost output.
+
+A million comments take about ten seconds and a gigabyte. Identical comments under one answer take
+quadratic time: 20,000 of them, each with a reply, take ten seconds too.
 
 ## Input
 Both files are UTF-8, may be in any order, and give times in RFC 3339. Those in sample/ are made up.
@@ -65,8 +66,8 @@ its author had that nickname at some time between the two.
 
 ## What's proved
 - A reply's parent is an earlier comment under the same answer.
-- A comment is chosen as the parent exactly when it's earlier and no other fits. If two fit equally
-  well, the reply is uncertain, and both are among its candidates.
+- A comment is chosen as the parent exactly when it's earlier and is the only one that fits. If two
+  fit equally well, the reply is uncertain, and both are among its candidates.
 - In each JSON row, `pasted` followed by `words` is the stored record, character for character. The
   quotation that's cut off a reply is its parent's, if it has a parent.
 
