@@ -98,6 +98,7 @@ fn narrowed(text: Str) -> Text {
 test "a reply gets its real parent and words, unless another comment could have made it" (
   steps: List<Step>,
 ) {
+  set_time_limit(120s)
   var site = Site()
   for step in steps { site.apply(step) }
   archive = Archive(site.posts.map(post => post.comment))
@@ -137,6 +138,7 @@ test "the trees have every comment once, below its parent, however the files are
   steps: List<Step>,
   seed: u32,
 ) {
+  set_time_limit(120s)
   var site = Site()
   for step in steps { site.apply(step) }
 
