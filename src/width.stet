@@ -1,7 +1,13 @@
 // The mobile site narrowed all that it pasted, so nicknames and quotations are compared narrowed.
 // This isn't NFKC, which would also turn "…" into three characters and so move the clip.
 
-pub spec fn narrowed(text: Str) -> [Char] { text.chars.remaining().map(narrow_char) }
+pub spec fn narrowed(text: Str) -> [Char] { text.chars.remaining().map(char => half_width(char)) }
+
+// Unicode has a full-width form of each of ASCII's 94 visible characters, in order, and of space.
+spec fn half_width(char: Char) -> Char {
+  offset = Int(char) - 0xff01
+  if 0 <= offset < 94 { Char(u8(0x21 + offset)) } else if Int(char) == 0x3000 { ' ' } else { char }
+}
 
 pub fn narrow(text: Str) -> List<Char> {
   claim result == narrowed(text)
@@ -25,6 +31,8 @@ pub fn is_same(a: Str, b: Str) -> Bool {
 }
 
 fn narrow_char(char: Char) -> Char {
+  claim result == half_width(char)
+
   match char {
     '\u{3000}' => ' '
     '！'..='～' => Char(u8(Int(char) - 0xfee0))
