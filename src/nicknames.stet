@@ -9,29 +9,58 @@ type Nickname = Text where record.is_nickname(it), "can't be empty or hold 「, 
 pub data Change { author: Text, since: Moment, nickname: Nickname }
 Change is csv.Csv
 
-pub type Nicknames { by_author: Map<Text, List<Change>> }
+pub type Nicknames {
+  pub readonly rows: ProofOnly<List<Change>>,
+  by_author: Map<Text, List<Change>>,
+}
+  // Each row that was given is listed under its author, and nothing else is.
+  claim every row in @rows {
+    @by_author.get(row.author) is some(changes) and changes.has(row)
+  }
+  claim every author, changes in @by_author {
+    every change in changes { change.author == author and @rows.has(change) }
+  }
 
 // The changes may be in any order.
 pub fn Nicknames.new(changes: [Change]) -> Nicknames {
-  Nicknames { by_author: changes.group_by(change => change.author) }
+  claim result.rows == changes
+
+  Nicknames { rows: proof_only(changes), by_author: changes.group_by(change => change.author) }
 }
 
 pub fn Nicknames.parse(table_text: Str) -> Nicknames {
+  claim if succeeds {
+    any csv.decode<Change>(text, _, _) returned rows { text == table_text and result.rows == rows }
+  }
+
   Nicknames(csv.decode<Change>(table_text, ','))
+}
+
+// Whether a row is in force at a moment. At the moment of a change, both nicknames are.
+spec fn Nicknames.is_in_force(self, row: Change, moment: Moment) -> Bool {
+  row.since <= moment and every next in @rows {
+    not (next.author == row.author and row.since < next.since < moment)
+  }
 }
 
 // Whether the author had this nickname, in either width, at any moment from `start` to `end`.
 pub spec fn Nicknames.had(self, author: Str, nickname: Str, start: Moment, end: Moment) -> Bool {
-  changes = @by_author.get(author) else return false
-  any change in changes {
-    width.narrowed(change.nickname) == width.narrowed(nickname)
-      and change.since <= end
-      and every other in changes { other.since <= change.since or other.since >= start }
+  any row in @rows {
+    row.author == author
+      and width.narrowed(row.nickname) == width.narrowed(nickname)
+      and any moment: Moment { start <= moment <= end and @is_in_force(row, moment) }
   }
 }
 
 pub fn Nicknames.was_called(self, author: Str, nickname: Str, start: Moment, end: Moment) -> Bool {
+  require start <= end
   claim result == @had(author, nickname, start, end)
+
+  // If a row is in force at all in that time, it is at the first moment that it could be.
+  prove every row in @rows {
+    (any moment: Moment { start <= moment <= end and @is_in_force(row, moment) })
+      == (row.since <= end and @is_in_force(row, max(start, row.since)))
+  }
 
   changes = @by_author.get(author) else return false
   changes.any(change => {
@@ -43,6 +72,15 @@ pub fn Nicknames.was_called(self, author: Str, nickname: Str, start: Moment, end
 
 // The author's latest nickname.
 pub fn Nicknames.current(self, author: Str) -> Text? {
+  claim (result is none) == every row in @rows { row.author != author }
+  claim if result is some(nickname) {
+    any row in @rows {
+      row.author == author
+        and row.nickname == nickname
+        and every other in @rows { other.author != author or other.since <= row.since }
+    }
+  }
+
   changes = try @by_author.get(author)
   changes.max_by(change => change.since)?.nickname
 }
