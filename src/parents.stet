@@ -3,6 +3,8 @@ import ./archive { Archive, quotes }
 import ./comments { Comment }
 import ./nicknames { Nicknames }
 import ./record { Reading }
+import ./rules { fit }
+import ./width
 
 pub type Doubt =
   | tie             // Several comments fit equally well.
@@ -15,22 +17,12 @@ pub type Parent = found(at: Size) | uncertain(doubt: Doubt, candidates: List<Siz
 
 pub data Reply { reading: Reading, parent: Parent }
 
-// No character of the record is lost or changed, and a parent is an earlier comment under the same
-// answer.
-pub spec fn Reply.is_faithful(self, comments: [Comment], stored: Comment) -> Bool {
-  @reading.spells(stored.text)
-    and if @parent is :found(at) {
-      at < comments.size
-        and comments[at].answer == stored.answer
-        and comments[at].posted < stored.posted
-    }
-}
-
 // Returns none if the comment at this position isn't a reply.
 pub fn recover(archive: Archive, nicknames: Nicknames, reply_at: Size) -> Reply? {
   require reply_at < archive.comments.size
+  claim rules.is_recovered(result, archive.comments, nicknames, reply_at)
   claim if result is some(reply) {
-    reply.is_faithful(archive.comments, archive.comments[reply_at])
+    rules.is_faithful(reply, archive.comments, archive.comments[reply_at])
   }
 
   readings = record.readings(archive.comments[reply_at].text)
@@ -38,74 +30,43 @@ pub fn recover(archive: Archive, nicknames: Nicknames, reply_at: Size) -> Reply?
   choose(archive, nicknames, reply_at, readings)
 }
 
-// How well the comment at `at` fits a reply: 2 if the quotation and the nickname do, 1 if only the
-// quotation does, and otherwise 0.
-spec fn fit(
-  archive: Archive,
-  nicknames: Nicknames,
-  reply_at: Int,
-  readings: [Reading],
-  at: Int,
-) -> Int {
-  reply = archive.comments.get(reply_at) else return 0
-  comment = archive.comments.get(at) else return 0
-  if at == reply_at or comment.answer != reply.answer or comment.posted > reply.posted { return 0 }
-  fits_both = any reading in readings {
-    quotes(reading, comment)
-      and nicknames.had(comment.author, reading.nickname, comment.posted, reply.posted)
-  }
-
-  if fits_both { 2 } else if readings.any(reading => quotes(reading, comment)) { 1 } else { 0 }
-}
-
 fn choose(archive: Archive, nicknames: Nicknames, reply_at: Size, readings: [Reading]) -> Reply {
   require reply_at < archive.comments.size, not readings.is_empty()
-  spec fits =
-    range_list(0, archive.comments.size).map(at => fit(archive, nicknames, reply_at, readings, at))
+  spec stored = archive.comments[reply_at]
+  spec fits = rules.fits_for(archive.comments, nicknames, reply_at)
+  proved require record.are_all_readings(readings, stored.text)
   claim readings.has(result.reading)
-
-  // The author's words begin just after the quotation of the parent.
-  claim if result.parent is :found(at) {
-    at < fits.size and quotes(result.reading, archive.comments[at])
-  }
-
-  // A comment is the parent exactly when it's earlier, and it alone fits in full.
-  claim every at, comment in archive.comments {
-    (result.parent is :found(parent) and parent == at)
-      == (comment.posted < archive.comments[reply_at].posted
-        and fits[at] == 2
-        and every other in 0..fits.size { other == at or fits[other] < 2 })
-  }
-
-  // If two comments fit equally well, and none fits better, the reply is uncertain between them.
-  claim every a in 0..fits.size {
-    every b in 0..a {
-      if fits[a] == fits[b]
-          and fits[a] > 0
-          and every other in 0..fits.size { fits[other] <= fits[a] } {
-        result.parent is :uncertain(:tie, candidates) and candidates.has(a) and candidates.has(b)
-      }
-    }
-  }
-
-  // A comment that could be the real parent is never passed over.
-  claim every at in 0..fits.size {
-    if fits[at] == 2 {
-      match result.parent {
-        :found(parent) => parent == at
-        :uncertain(_, candidates) => candidates.has(at)
-      }
-    }
-  }
+  claim rules.is_faithful(result, archive.comments, stored)
+  claim rules.takes_only_fit(result.parent, fits, archive.comments, stored)
+  claim rules.marks_ties(result.parent, fits)
+  claim rules.gives_true_doubt(result.parent, fits, archive.comments, stored)
+  claim rules.keeps_words(result, archive.comments, stored)
 
   best = best_matches(archive, nicknames, reply_at, readings)
-  first = best.first()
+
+  // In a tie, the shortest quotation takes none of the author's words.
+  first = best.min_by(each => each.reading_at)
     else return Reply { reading: record.likeliest(readings), parent: :uncertain(:no_match, []) }
 
   positions = best.map(each => each.at)
   prove every at in positions { at < fits.size and fits[at] == first.fit() }
   prove every at in 0..fits.size { fits[at] <= first.fit() }
   prove every at in 0..fits.size { positions.has(at) == (fits[at] == first.fit()) }
+  prove every at in 0..fits.size { positions.has(at) == rules.is_best_fit(fits, at) }
+  prove every each in best {
+    every reading: Reading {
+      if reading.is_reading_of(stored.text) and quotes(reading, archive.comments[each.at]) {
+        reading == readings[each.reading_at]
+      }
+    }
+  } by {
+    quoted_in_one_way(stored.text, archive.comments[each.at], readings[each.reading_at])
+  }
+
+  prove every each in best {
+    readings[first.reading_at].words.ends_with(readings[each.reading_at].words)
+  }
+
   parent: Parent = if positions.any(at => at != first.at) {
     :uncertain(:tie, positions)
   } else if not first.has_nickname {
@@ -116,8 +77,19 @@ fn choose(archive: Archive, nicknames: Nicknames, reply_at: Size, readings: [Rea
     :found(first.at)
   }
 
-  // In a tie, the first match has the shortest quotation, which takes none of the author's words.
   Reply { reading: readings[first.reading_at], parent }
+}
+
+// Only one of a record's readings can quote a given comment.
+proof fn quoted_in_one_way(text: Str, comment: Comment, reading: Reading) {
+  require reading.is_reading_of(text), quotes(reading, comment)
+  claim every other: Reading {
+    if other.is_reading_of(text) and quotes(other, comment) { other == reading }
+  } by {
+    prove width.narrowed(other.quotation).size == width.narrowed(reading.quotation).size
+    prove other.quotation.char_count() == reading.quotation.char_count()
+    record.length_settles_reading(text, reading, other)
+  }
 }
 
 // A comment that one of a reply's readings quotes.
@@ -140,13 +112,14 @@ fn matches(
   readings: [Reading],
 ) -> List<Match> {
   require reply_at < archive.comments.size
+  proved require record.are_all_readings(readings, archive.comments[reply_at].text)
   claim every each in result {
     each.is_quoted(archive.comments, readings)
-      and each.fit() <= fit(archive, nicknames, reply_at, readings, each.at)
+      and each.fit() <= fit(archive.comments, nicknames, reply_at, each.at)
   }
 
   claim every at in 0..archive.comments.size {
-    best = fit(archive, nicknames, reply_at, readings, at)
+    best = fit(archive.comments, nicknames, reply_at, at)
     best == 0 or any each in result { each.at == at and each.fit() == best }
   }
 
@@ -193,14 +166,15 @@ fn best_matches(
   readings: [Reading],
 ) -> List<Match> {
   require reply_at < archive.comments.size
+  proved require record.are_all_readings(readings, archive.comments[reply_at].text)
   claim every each in result {
     each.is_quoted(archive.comments, readings)
-      and each.fit() == fit(archive, nicknames, reply_at, readings, each.at)
+      and each.fit() == fit(archive.comments, nicknames, reply_at, each.at)
   }
 
   claim every at in 0..archive.comments.size {
     best = if result.is_empty() { 0 } else { result[0].fit() }
-    own = fit(archive, nicknames, reply_at, readings, at)
+    own = fit(archive.comments, nicknames, reply_at, at)
     own <= best and result.any(each => each.at == at) == (own == best and own > 0)
   }
 

@@ -54,17 +54,20 @@ fn Style.ending(self, is_clipped: Bool) -> Text {
   if is_clipped { @ellipsis + @closing } else { @closing }
 }
 
-// Returns every reading that the site could have written, from the shortest quotation to the
-// longest. A record that has none isn't a reply.
-pub fn readings(record: Str) -> List<Reading> {
-  claim every reading in result { reading.is_reading_of(record) }
-  claim every reading: Reading {
-    if reading.is_reading_of(record) { result.has(reading) }
-  }
+// Whether these are all of a record's readings, from the shortest quotation to the longest.
+pub spec fn are_all_readings(list: [Reading], record: Str) -> Bool {
+  (every reading in list { reading.is_reading_of(record) })
+    and (every reading: Reading {
+      if reading.is_reading_of(record) { list.has(reading) }
+    })
+    and every j in 0..list.size {
+      every i in 0..j { list[i].words.size >= list[j].words.size }
+    }
+}
 
-  claim every j in 0..result.size {
-    every i in 0..j { result[i].words.size >= result[j].words.size }
-  }
+// A record that has no readings isn't a reply.
+pub fn readings(record: Str) -> List<Reading> {
+  claim are_all_readings(result, record)
 
   addressed = record.strip_prefix(reply_mark) else return []
   for index, style in Style.all {

@@ -3,12 +3,14 @@ import ./archive { Archive }
 import ./comments { Comment }
 import ./nicknames { Nicknames }
 import ./parents { Reply }
+import ./rules
 
 // The comment at position `at` in the archive, which has `depth` comments above it in its tree.
 pub data Node { at: Size, depth: Size, reply: Reply? }
 
 pub spec fn Node.is_faithful(self, comments: [Comment]) -> Bool {
-  @at < comments.size and if @reply is some(reply) { reply.is_faithful(comments, comments[@at]) }
+  @at < comments.size
+    and if @reply is some(reply) { rules.is_faithful(reply, comments, comments[@at]) }
 }
 
 // Returns the trees in reading order: answer by answer, with each comment followed by its replies,
@@ -35,7 +37,7 @@ pub fn rebuild(archive: Archive, nicknames: Nicknames) -> List<Node> {
   while pending.pop() is some((at, depth)) {
     invariant every node in nodes { node.is_faithful(comments) }
     invariant every other, waiting in replies {
-      if waiting is some(reply) { reply.is_faithful(comments, comments[other]) }
+      if waiting is some(reply) { rules.is_faithful(reply, comments, comments[other]) }
     }
 
     nodes.push(Node { at, depth, reply: replies[at].take() })

@@ -1,7 +1,11 @@
 // The mobile site narrowed all that it pasted, so nicknames and quotations are compared narrowed.
 // This isn't NFKC, which would also turn "…" into three characters and so move the clip.
 
-pub spec fn narrowed(text: Str) -> [Char] { text.chars.remaining().map(char => half_width(char)) }
+pub spec fn narrowed(text: Str) -> [Char] {
+  claim result.size == text.char_count() by { utf8_chars_size(text) }
+
+  text.chars.remaining().map(char => half_width(char))
+}
 
 // Unicode has a full-width form of each of ASCII's 94 visible characters, in order, and of space.
 spec fn half_width(char: Char) -> Char {

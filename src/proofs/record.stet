@@ -91,3 +91,17 @@ proof fn only_one_nickname(record: Str, style: Style, nickname: Str, rest: Str, 
   prove reading.style == style
   prove tail == rest
 }
+
+// Two readings of a record are the same if their quotations end at the same character.
+pub proof fn length_settles_reading(record: Str, a: Reading, b: Reading) {
+  require a.is_reading_of(record), b.is_reading_of(record)
+  require a.quotation.char_count() == b.quotation.char_count(), a.is_clipped == b.is_clipped
+  claim a == b
+
+  ellipsis = if a.is_clipped { a.style.ellipsis } else { "" }
+  rest = a.quotation + ellipsis + a.style.closing + a.words
+  only_one_nickname(record, a.style, a.nickname, rest, b)
+  prefixes_compare(rest, a.quotation, b.quotation)
+  prefixes_compare(rest, b.quotation, a.quotation)
+  prove a.quotation == b.quotation
+}

@@ -1,0 +1,175 @@
+// What it means to recover a reply. These are the terms that the claims use, and none of them runs.
+import ./archive { quotes }
+import ./comments { Comment }
+import ./nicknames { Nicknames }
+import ./parents { Parent, Reply }
+import ./record { Reading }
+
+// Whether `recovered` is all that it should be for the comment at `reply_at`.
+pub spec fn is_recovered(
+  recovered: Reply?,
+  comments: [Comment],
+  nicknames: Nicknames,
+  reply_at: Int,
+) -> Bool {
+  opaque
+  stored = comments.get(reply_at) else return false
+  reply = recovered else return every reading: Reading { not reading.is_reading_of(stored.text) }
+  fits = fits_for(comments, nicknames, reply_at)
+  reply.reading.is_reading_of(stored.text)
+    and is_faithful(reply, comments, stored)
+    and takes_only_fit(reply.parent, fits, comments, stored)
+    and marks_ties(reply.parent, fits)
+    and gives_true_doubt(reply.parent, fits, comments, stored)
+    and keeps_words(reply, comments, stored)
+}
+
+// How well the comment at `at` fits a reply: 2 if the quotation and the nickname do, 1 if only the
+// quotation does, and otherwise 0.
+pub spec fn fit(comments: [Comment], nicknames: Nicknames, reply_at: Int, at: Int) -> Int {
+  claim 0 <= result <= 2
+
+  reply = comments.get(reply_at) else return 0
+  comment = comments.get(at) else return 0
+  if at == reply_at or comment.answer != reply.answer or comment.posted > reply.posted { return 0 }
+  fits_quotation = any reading: Reading {
+    reading.is_reading_of(reply.text) and quotes(reading, comment)
+  }
+
+  fits_both = any reading: Reading {
+    reading.is_reading_of(reply.text)
+      and quotes(reading, comment)
+      and nicknames.had(comment.author, reading.nickname, comment.posted, reply.posted)
+  }
+
+  if fits_both { 2 } else if fits_quotation { 1 } else { 0 }
+}
+
+pub spec fn fits_for(comments: [Comment], nicknames: Nicknames, reply_at: Int) -> [Int] {
+  range_list(0, comments.size).map(at => fit(comments, nicknames, reply_at, at))
+}
+
+// No character of the record is lost or changed, and a parent is an earlier comment under the same
+// answer.
+pub spec fn is_faithful(reply: Reply, comments: [Comment], stored: Comment) -> Bool {
+  reply.reading.spells(stored.text)
+    and if reply.parent is :found(at) {
+      at < comments.size
+        and comments[at].answer == stored.answer
+        and comments[at].posted < stored.posted
+    }
+}
+
+// A comment is the parent exactly when it's earlier, and it alone fits in full.
+pub spec fn takes_only_fit(
+  parent: Parent,
+  fits: [Int],
+  comments: [Comment],
+  stored: Comment,
+) -> Bool {
+  every at, comment in comments {
+    (parent is :found(found) and found == at)
+      == (comment.posted < stored.posted and is_only_fit(fits, at, 2))
+  }
+}
+
+// If two comments fit equally well, and none fits better, the reply is uncertain between them.
+pub spec fn marks_ties(parent: Parent, fits: [Int]) -> Bool {
+  every a in 0..fits.size {
+    every b in 0..a {
+      if is_best_fit(fits, a) and is_best_fit(fits, b) {
+        parent is :uncertain(:tie, candidates) and candidates.has(a) and candidates.has(b)
+      }
+    }
+  }
+}
+
+// An uncertain reply's candidates are the comments that fit best, and its reason is true.
+pub spec fn gives_true_doubt(
+  parent: Parent,
+  fits: [Int],
+  comments: [Comment],
+  stored: Comment,
+) -> Bool {
+  :uncertain(doubt, candidates) = parent else return true
+  (every at in candidates { at < comments.size and is_best_fit(fits, at) })
+    and (every at in 0..fits.size {
+      if is_best_fit(fits, at) { candidates.has(at) }
+    })
+    and match doubt {
+      :tie => candidates.any(at => at != candidates[0])
+      :wrong_nickname => candidates is [at] and is_only_fit(fits, at, 1)
+      :same_time =>
+        candidates is [at] and is_only_fit(fits, at, 2) and comments[at].posted == stored.posted
+      :no_match => candidates.is_empty()
+    }
+}
+
+// The author's words begin just after the quotation of the parent, or of the only candidate. In a
+// tie they lack nothing, whichever candidate was quoted.
+pub spec fn keeps_words(reply: Reply, comments: [Comment], stored: Comment) -> Bool {
+  every at, comment in comments {
+    if names(reply.parent, at) {
+      every reading: Reading {
+        if reading.is_reading_of(stored.text) and quotes(reading, comment) {
+          if reply.parent is :uncertain(:tie, _) {
+            reply.reading.words.ends_with(reading.words)
+          } else {
+            reply.reading == reading
+          }
+        }
+      }
+    }
+  }
+}
+
+// Whether the comment at `at` is the parent or a candidate.
+spec fn names(parent: Parent, at: Int) -> Bool {
+  match parent {
+    :found(found) => found == at
+    :uncertain(_, candidates) => candidates.has(at)
+  }
+}
+
+pub spec fn is_best_fit(fits: [Int], at: Int) -> Bool {
+  0 <= at < fits.size and fits[at] > 0 and every other in 0..fits.size { fits[other] <= fits[at] }
+}
+
+spec fn is_only_fit(fits: [Int], at: Int, level: Int) -> Bool {
+  0 <= at < fits.size
+    and fits[at] == level
+    and every other in 0..fits.size { other == at or fits[other] < level }
+}
+
+// The harm that must never happen. Say that someone really answered the comment at `at`, and the
+// site stored `written`. Then they're never shown answering anyone else, and lose none of their
+// words.
+pub proof fn nobody_is_misplaced(
+  recovered: Reply?,
+  comments: [Comment],
+  nicknames: Nicknames,
+  reply_at: Size,
+  at: Size,
+  written: Reading,
+) {
+  require reply_at < comments.size, at < comments.size, at != reply_at
+  require is_recovered(recovered, comments, nicknames, reply_at)
+  require comments[at].answer == comments[reply_at].answer,
+    comments[at].posted <= comments[reply_at].posted
+  require written.is_reading_of(comments[reply_at].text), quotes(written, comments[at])
+  require nicknames.had(
+    comments[at].author,
+    written.nickname,
+    comments[at].posted,
+    comments[reply_at].posted,
+  )
+  claim recovered is some(reply) and match reply.parent {
+    :found(found) => found == at and reply.reading.words == written.words
+    :uncertain(_, candidates) => candidates.has(at) and reply.reading.words.ends_with(written.words)
+  }
+
+  unfold is_recovered(recovered, comments, nicknames, reply_at)
+  prove fits_for(comments, nicknames, reply_at)[at] == 2
+  prove is_best_fit(fits_for(comments, nicknames, reply_at), at)
+  prove recovered is some(reply) and names(reply.parent, at)
+}
