@@ -4,6 +4,7 @@ import ./comments { Comment }
 import ./nicknames { Nicknames }
 import ./parents { Reply }
 import ./rules
+import ./walk { Place, hangs_from }
 
 // The comment at position `at` in the archive, which has `depth` comments above it in its tree.
 pub data Node { at: Size, depth: Size, reply: Reply? }
@@ -13,36 +14,77 @@ pub spec fn Node.is_faithful(self, comments: [Comment]) -> Bool {
     and if @reply is some(reply) { rules.is_faithful(reply, comments, comments[@at]) }
 }
 
+spec fn places_of(nodes: [Node]) -> [Place] {
+  nodes.map(node => Place { at: node.at, depth: node.depth })
+}
+
 // Returns the trees in reading order: answer by answer, with each comment followed by its replies,
 // oldest first. An uncertain reply starts a tree of its own.
 pub fn rebuild(archive: Archive, nicknames: Nicknames) -> List<Node> {
   claim every node in result { node.is_faithful(archive.comments) }
+  claim every node in result {
+    rules.is_recovered(node.reply, archive.comments, nicknames, node.at)
+  }
+
+  // Every comment appears exactly once.
+  claim every at in 0..archive.comments.size { result.count(node => node.at == at) == 1 }
+
+  // A reply is one level below its parent, which is the nearest comment above it that's less deep.
+  // Any other comment is at the top level.
+  claim every index, node in result {
+    hangs_from(places_of(result), index, sure_parent(node.reply), node.depth)
+  }
 
   comments = archive.comments
   var replies = List.filled_by(comments.size, at => parents.recover(archive, nicknames, at))
   var order: List<Size> = List.filled_by(comments.size, at => at)
   order.sort_by(at => (comments[at].answer, comments[at].posted, comments[at].id))
 
-  // A chain may be too deep for recursion, so this uses a stack, which has the oldest on top.
-  var pending = List<(Size, Size)>(), children = List.filled(comments.size, List<Size>())
-  for at in reverse order {
-    if replies[at]?.parent is some(:found(parent)) {
-      children[parent].push(at)
-    } else {
-      pending.push((at, 0))
-    }
+  spec recovered = replies
+  links = replies.map(reply => sure_parent(reply))
+  places = walk.depth_first(links, order)
+  prove every at in 0..comments.size { walk.visits(places, at) == 1 } by {
+    is_reached(comments, links, places, at)
   }
 
   var nodes = List<Node>()
-  while pending.pop() is some((at, depth)) {
-    invariant every node in nodes { node.is_faithful(comments) }
-    invariant every other, waiting in replies {
-      if waiting is some(reply) { rules.is_faithful(reply, comments, comments[other]) }
+  for index, place in places {
+    invariant nodes.size == index and replies.size == comments.size
+    invariant every done in 0..index {
+      nodes[done].at == places[done].at
+        and nodes[done].depth == places[done].depth
+        and nodes[done].reply == recovered[places[done].at]
     }
 
-    nodes.push(Node { at, depth, reply: replies[at].take() })
-    for child in children[at] { pending.push((child, depth + 1)) }
+    invariant every later in index..places.size {
+      replies[places[later].at] == recovered[places[later].at]
+    }
+
+    nodes.push(Node { at: place.at, depth: place.depth, reply: replies[place.at].take() })
   }
 
+  prove places_of(nodes) == places
   nodes
+}
+
+fn sure_parent(reply: Reply?) -> Size? {
+  claim every at: Size { (result == at) == (reply?.parent == :found(at)) }
+
+  if reply?.parent is some(:found(at)) { at } else { none }
+}
+
+// Parents are earlier, so there's no cycle for the walk to miss.
+proof fn is_reached(comments: [Comment], links: [Size?], places: [Place], at: Int) {
+  require links.size == comments.size, 0 <= at < comments.size
+  require every child, link in links {
+    if link is some(parent) {
+      parent < links.size and comments[parent].posted < comments[child].posted
+    }
+  }
+
+  require every child, link in links { walk.visits(places, child) == walk.due(places, link) }
+  decreases comments[at].posted.micros() + (1 << 63)
+  claim walk.visits(places, at) == 1
+
+  if links[at] is some(parent) { is_reached(comments, links, places, parent) }
 }
