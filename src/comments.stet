@@ -23,8 +23,13 @@ pub InvalidLine is Shown {
 
 // A damaged line fails the whole export. If it were skipped, a tie might look like a sure match.
 pub fn parse(export: Str) -> List<Comment> {
+  // The output names a comment by its id, so no two may share one.
+  claim if succeeds { result.all_distinct(comment => comment.id) }
+
   var comments = List<Comment>(), ids = Set<Int>()
   for index, line in export.trim_prefix("\u{feff}").lines() {
+    invariant comments.all_distinct(each => each.id) and every each in comments { ids.has(each.id) }
+
     if line.is_blank() { continue }
     line_number = index + 1
 
@@ -42,4 +47,17 @@ pub fn parse(export: Str) -> List<Comment> {
   }
 
   comments
+}
+
+// Whether these are the ids of the comments at some positions, and of no others.
+pub spec fn are_ids_of(ids: [Int], positions: [Size], comments: [Comment]) -> Bool {
+  (every at in positions { at < comments.size and ids.has(comments[at].id) }) and every id in ids {
+    any at in positions { at < comments.size and comments[at].id == id }
+  }
+}
+
+pub fn ids_of(positions: [Size], comments: [Comment]) -> List<Int> {
+  claim are_ids_of(result, positions, comments) and result.is_sorted()
+
+  positions.map(at => comments[at].id).sorted()
 }

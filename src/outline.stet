@@ -1,5 +1,5 @@
 // Shows the trees to a person, with a line for each comment.
-import ./comments { Comment }
+import ./comments { Comment, ids_of }
 import ./nicknames { Nicknames }
 import ./parents { Doubt }
 import ./trees { Node }
@@ -31,7 +31,7 @@ fn link_and_words(node: Node, comments: [Comment]) -> Text {
     :found(at) => " → #{comments[at].id}: {reply.reading.words}"
     :uncertain(doubt, candidates) => {
       // The quotation stays in, since it's all that shows what this reply was answering.
-      ids = candidates.map(at => comments[at].id).sorted().map(id => "#{id}").join(", ")
+      ids = ids_of(candidates, comments).map(id => "#{id}").join(", ")
       " → uncertain ({explain(doubt, ids)}): {stored}"
     }
   }

@@ -1,7 +1,8 @@
 // Writes the trees for a program, with a line of JSON for each comment.
 import json { Json }
-import ./comments { Comment }
+import ./comments { Comment, are_ids_of, ids_of }
 import ./parents { Doubt }
+import ./text_lines
 import ./trees { Node }
 
 pub type Kind = comment | reply | uncertain
@@ -19,24 +20,66 @@ pub data Row is Json {
   words: Text,
 }
 
+// Whether a row says just what was recovered for a node.
+spec fn Row.describes(self, node: Node, comments: [Comment]) -> Bool {
+  stored = comments.get(node.at) else return false
+  (@id, @answer) == (stored.id, stored.answer)
+    and @author == stored.author
+    and @pasted + @words == stored.text
+    and @words == (node.reply?.reading.words else stored.text)
+    and match node.reply?.parent {
+      none => @kind == :comment and @parent is none and @doubt is none and @candidates is none
+      some(:found(at)) => @kind == :reply
+        and at < comments.size
+        and @parent == comments[at].id
+        and @doubt is none
+        and @candidates is none
+      some(:uncertain(doubt, positions)) => @kind == :uncertain
+        and @parent is none
+        and @doubt == doubt
+        and @candidates is some(ids)
+        and are_ids_of(ids, positions, comments)
+    }
+}
+
+spec fn is_line_for(line: [u8], node: Node, comments: [Comment]) -> Bool {
+  any row: Row { json.spells(line, row) and row.describes(node, comments) }
+}
+
 pub fn render(nodes: [Node], comments: [Comment]) -> Text {
   proved require every node in nodes { node.is_faithful(comments) }
+  spec lines = result.parts('\n')
 
-  nodes.map(node => json.encode(row_of(node, comments)) + "\n").join("")
+  // There's one line for each node, in order, and nothing else.
+  claim lines.size == nodes.size + 1 and lines[nodes.size].is_empty()
+  claim every index, node in nodes { is_line_for(lines[index], node, comments) }
+
+  var output = ""
+  for index, node in nodes {
+    invariant output.parts('\n').size == index + 1 and output.parts('\n')[index].is_empty()
+    invariant every done in 0..index {
+      is_line_for(output.parts('\n')[done], nodes[done], comments)
+    }
+
+    line = json.encode(row_of(node, comments))
+    prove is_line_for(line, node, comments)
+    prove not line.has('\n')
+    proof text_lines.one_more_line(output, line)
+    output.add(line)
+    output.push('\n')
+  }
+
+  output
 }
 
 fn row_of(node: Node, comments: [Comment]) -> Row {
   proved require node.is_faithful(comments)
   spec stored = comments[node.at]
-  claim result.id == stored.id and result.pasted + result.words == stored.text
+  claim result.describes(node, comments)
   claim if result.parent is some(id) {
     any parent in comments {
       parent.id == id and parent.answer == stored.answer and parent.posted < stored.posted
     }
-  }
-
-  claim if node.reply?.parent is some(:uncertain(_, _)) {
-    result.kind == :uncertain and result.parent is none
   }
 
   comment = comments[node.at]
@@ -52,9 +95,11 @@ fn row_of(node: Node, comments: [Comment]) -> Row {
   row.words = reply.reading.words
   match reply.parent {
     :found(at) => Row { ..row, kind: :reply, parent: comments[at].id }
-    :uncertain(doubt, positions) => {
-      candidates = positions.map(at => comments[at].id).sorted()
-      Row { ..row, kind: :uncertain, doubt, candidates }
+    :uncertain(doubt, positions) => Row {
+      ..row,
+      kind: :uncertain,
+      doubt,
+      candidates: ids_of(positions, comments),
     }
   }
 }
