@@ -70,16 +70,20 @@ pub fn Nicknames.was_called(self, author: Str, nickname: Str, start: Moment, end
   })
 }
 
+// Whether this is the author's latest nickname, or their account if the table has none.
+pub spec fn Nicknames.goes_by(self, author: Str, name: Str) -> Bool {
+  if every row in @rows { row.author != author } { return name == author }
+  any row in @rows {
+    row.author == author
+      and row.nickname == name
+      and every other in @rows { other.author != author or other.since <= row.since }
+  }
+}
+
 // The author's latest nickname.
 pub fn Nicknames.current(self, author: Str) -> Text? {
   claim (result is none) == every row in @rows { row.author != author }
-  claim if result is some(nickname) {
-    any row in @rows {
-      row.author == author
-        and row.nickname == nickname
-        and every other in @rows { other.author != author or other.since <= row.since }
-    }
-  }
+  claim if result is some(nickname) { @goes_by(author, nickname) }
 
   changes = try @by_author.get(author)
   changes.max_by(change => change.since)?.nickname

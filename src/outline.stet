@@ -2,29 +2,91 @@
 import ./comments { Comment, ids_of }
 import ./nicknames { Nicknames }
 import ./parents { Doubt }
+import ./text_lines { has_whole_lines }
 import ./trees { Node }
 
 // Each line names its parent, so a long chain needn't run off the screen.
 const max_indents = 20
 
+// Whether a line shows a node's comment, at its depth and with the parent and words that it has.
+spec fn is_line_for(line: [u8], node: Node, comments: [Comment], nicknames: Nicknames) -> Bool {
+  comment = comments.get(node.at) else return false
+  indent = repeated_byte(' ', 2 * min(node.depth + 1, 20))
+  any author: Text {
+    nicknames.goes_by(comment.author, author) and any rest: Text {
+      shows_link_and_words(rest, node, comments)
+        and line == indent + spelled_out("#" + signed_decimal(comment.id) + " " + author + rest)
+    }
+  }
+}
+
+spec fn shows_link_and_words(shown: [u8], node: Node, comments: [Comment]) -> Bool {
+  stored = comments.get(node.at) else return false
+  reply = node.reply else return shown == ": " + stored.text
+  match reply.parent {
+    :found(at) => at < comments.size
+      and shown == " → #" + signed_decimal(comments[at].id) + ": " + reply.reading.words
+    :uncertain(_, _) => any why: Text { shown == " → uncertain (" + why + "): " + stored.text }
+  }
+}
+
+spec fn indented_lines(output: [u8]) -> [[u8]] {
+  output.parts('\n').filter(line => line.starts_with(" "))
+}
+
 pub fn render(nodes: [Node], comments: [Comment], nicknames: Nicknames) -> Text {
+  // Apart from the headings, there's one line for each node, in order. So no text can forge one.
+  claim indented_lines(result).size == nodes.size
+  claim every index, node in nodes {
+    is_line_for(indented_lines(result)[index], node, comments, nicknames)
+  }
+
   var output = ""
   for index, node in nodes {
-    comment = comments[node.at]
-    if index == 0 or comments[nodes[index - 1].at].answer != comment.answer {
-      output.add("answer {comment.answer}\n")
+    invariant has_whole_lines(output)
+    invariant indented_lines(output).size == index
+    invariant every done in 0..index {
+      is_line_for(indented_lines(output)[done], nodes[done], comments, nicknames)
     }
 
-    indent = "  ".repeat(min(node.depth + 1, max_indents))
-    author = nicknames.current(comment.author) else comment.author
-    line = "#{comment.id} {author}{link_and_words(node, comments)}"
-    output.add("{indent}{escaped(line)}\n")
+    comment = comments[node.at]
+    if index == 0 or comments[nodes[index - 1].at].answer != comment.answer {
+      add_line(edit output, "answer {comment.answer}")
+    }
+
+    add_line(edit output, line_for(node, comments, nicknames))
   }
 
   output
 }
 
+fn add_line(edit output: Text, line: Str) {
+  proved require has_whole_lines(output), not line.has('\n')
+  claim has_whole_lines(output)
+  claim indented_lines(output)
+    == indented_lines(old output) + if line.starts_with(" ") { [line.bytes] } else { [] }
+
+  proof text_lines.one_more_line(output, line)
+  output.add(line)
+  output.push('\n')
+}
+
+fn line_for(node: Node, comments: [Comment], nicknames: Nicknames) -> Text {
+  claim is_line_for(result, node, comments, nicknames)
+  claim result.starts_with(" ") and not result.has('\n')
+
+  comment = comments[node.at]
+  indent = " ".repeat(2 * min(node.depth + 1, max_indents))
+  author = nicknames.current(comment.author) else comment.author
+  rest = link_and_words(node, comments)
+  prove nicknames.goes_by(comment.author, author)
+  prove indent == repeated_byte(' ', 2 * min(node.depth + 1, 20))
+  indent + escaped("#{comment.id} {author}{rest}")
+}
+
 fn link_and_words(node: Node, comments: [Comment]) -> Text {
+  claim shows_link_and_words(result, node, comments)
+
   stored = comments[node.at].text
   reply = node.reply else return ": {stored}"
   match reply.parent {
@@ -46,10 +108,26 @@ fn explain(doubt: Doubt, ids: Str) -> Text {
   }
 }
 
+spec fn spelled_out(text: [u8]) -> [u8] { utf8_chars(text).flat_map(code => spelling(code)) }
+
+// A character stands for itself, unless it's unsafe to print.
+spec fn spelling(code: Int) -> [u8] {
+  number = u32.of(code) else return []
+  char = Char.of(number) else return []
+  if char == '\n' { return `\n` }
+  if char.is_unsafe_to_print() { "\\u{Int(char).hex(4)}".bytes } else { utf8_of(code) }
+}
+
 // Spells out the characters that could break a line or control a terminal.
 pub fn escaped(text: Str) -> Text {
+  claim result == spelled_out(text)
+  claim every byte in result.bytes { byte >= 0x20 and byte != 0x7f }
+
   var shown = ""
   for char in text.chars {
+    invariant shown + spelled_out(_rest) == spelled_out(text)
+    invariant every byte in shown.bytes { byte >= 0x20 and byte != 0x7f }
+
     if char == '\n' {
       shown.add(`\n`)
     } else if char.is_unsafe_to_print() {

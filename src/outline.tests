@@ -22,3 +22,15 @@ test "indentation stops growing at 20 levels" {
   expect render([node], [said(1, "问")], Nicknames.parse(nicknames_table))
     == "answer 1\n{" ".repeat(40)}#1 甲: 问\n"
 }
+
+test "characters that could break a line or reorder it are spelled out, and no others" {
+  expect escaped("\r\t\u{7f}\u{9b}\u{2028}\u{202e}") == `\u000d\u0009\u007f\u009b\u2028\u202e`
+  expect escaped(" 好\u{3000}👩\u{200d}🔬\\ ") == " 好\u{3000}👩\u{200d}🔬\\ "
+}
+
+test "candidates are listed by id, whatever order the export has them in" {
+  thread = [said(10, "问"), said(9, "问"), said(11, "回复 甲：「问」答")]
+  names = Nicknames.parse(nicknames_table)
+  expect render(trees.rebuild(Archive(thread), names), thread, names).lines()[3]
+    == "  #11 甲 → uncertain (#9, #10 fit equally well): 回复 甲：「问」答"
+}

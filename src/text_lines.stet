@@ -1,9 +1,14 @@
-// A lemma for output that's built a line at a time.
+// What proofs need to know about output that's built a line at a time.
+
+pub spec fn has_whole_lines(output: [u8]) -> Bool {
+  lines = output.parts('\n')
+  lines[lines.size - 1].is_empty()
+}
 
 pub proof fn one_more_line(output: [u8], line: [u8]) {
   before = output.parts('\n')
 
-  require before[before.size - 1].is_empty(), not line.has('\n')
+  require has_whole_lines(output), not line.has('\n')
 
   claim (output + line + ['\n']).parts('\n') == before[..before.size - 1] + [line, []]
 
@@ -19,7 +24,5 @@ pub proof fn one_more_line(output: [u8], line: [u8]) {
 }
 
 proof fn ends_in_newline(output: [u8]) {
-  claim if output.parts('\n')[output.parts('\n').size - 1].is_empty() {
-    output.size == 0 or output[output.size - 1] == '\n'
-  }
+  claim if has_whole_lines(output) { output.size == 0 or output[output.size - 1] == '\n' }
 }
