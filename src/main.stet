@@ -28,6 +28,10 @@ fn read_text(file: cli.File) -> Text {
 }
 
 fn read_archive(file: cli.File) -> Archive {
+  claim if succeeds {
+    any comments.parse(_) returned parsed { result.comments == parsed }
+  }
+
   text = read_text(file)
   Archive(comments.parse(text) catch e { fail Failure { message: "{file}: {e}" } })
 }
@@ -40,12 +44,24 @@ fn read_nicknames(file: cli.File) -> Nicknames {
 }
 
 fn print(output: Str) {
+  claim if succeeds { io.printed() == output.bytes }
+
   io.with_stdout(add => add(output)) catch e {
     fail Failure { message: "the output is incomplete: {e}" }
   }
 }
 
 fn print_trees(archive: Archive, nicknames: Nicknames, options: TreeOptions) -> u8 {
+  // What's printed is the text that the renderers' claims are about, and nothing else.
+  spec rebuilt = trees.rebuild(archive, nicknames)
+  claim if succeeds and options.json {
+    io.printed() == rows.render(rebuilt, archive.comments).bytes
+  }
+
+  claim if succeeds and not options.json {
+    io.printed() == outline.render(rebuilt, archive.comments, nicknames).bytes
+  }
+
   nodes = trees.rebuild(archive, nicknames)
   if options.json {
     print(rows.render(nodes, archive.comments))

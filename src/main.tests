@@ -123,3 +123,15 @@ test "input that can't be read is refused, and nothing is printed" with scenario
     expect run_command("trees bad nicknames") == refusal(`"bad": it isn't UTF-8 text`)
   })
 }
+
+test "a repeated id is refused by both commands, and nothing is printed" with scenarios {
+  with_sample(() => {
+    write_file("twice", sample_comments + sample_comments)
+    expect run_command("{each("trees", "compare")} twice nicknames")
+      == refusal("twice: line 12: there's already a comment 1")
+  })
+}
+
+test "a missing operand is refused" with scenarios {
+  with_sample(() => { expect run_command("trees comments").exit_code == 2 })
+}
