@@ -5,16 +5,58 @@ import ./nicknames { Nicknames }
 import ./old_site { Fields, OldSite }
 import ./outline
 import ./parents { Reply }
+import ./rules
 
 pub type Field = nickname | quotation | clipped | words
 pub data Disagreement { id: Int, old_fields: Fields, new_fields: Fields }
 
+// Whether the old reader was given this comment, and it's listed unless the new one agrees.
+spec fn is_compared(
+  call: CallOf<OldSite.split>,
+  listed: [Disagreement],
+  archive: Archive,
+  nicknames: Nicknames,
+  at: Int,
+) -> Bool {
+  comment = archive.comments.get(at) else return false
+  old_fields = call.result else return false
+  call.args.record == comment.text and any recovered: Reply? {
+    rules.is_recovered(recovered, archive.comments, nicknames, at)
+      and (are_fields_of(old_fields, comment.text, recovered) or any each in listed {
+        each.id == comment.id
+          and each.old_fields == old_fields
+          and are_fields_of(each.new_fields, comment.text, recovered)
+      })
+  }
+}
+
+spec fn are_fields_of(fields: Fields, stored: Str, recovered: Reply?) -> Bool {
+  reading = recovered?.reading
+  fields.nickname == reading?.nickname
+    and fields.quotation == reading?.quotation
+    and fields.is_clipped == (reading?.is_clipped else false)
+    and fields.words == (reading?.words else stored)
+}
+
 // Runs both readers on every comment, in the export's order.
 pub fn compare(archive: Archive, nicknames: Nicknames) -> List<Disagreement> {
+  claim OldSite.split.calls.size == archive.comments.size
+  claim every at in 0..archive.comments.size {
+    is_compared(OldSite.split.calls[at], result, archive, nicknames, at)
+  }
+
+  claim every each in result { each.old_fields != each.new_fields }
+
   var disagreements = List<Disagreement>()
   for at, comment in archive.comments {
+    invariant OldSite.split.calls.size == at
+    invariant every done in 0..at {
+      is_compared(OldSite.split.calls[done], disagreements, archive, nicknames, done)
+    }
+
     old_fields = OldSite.split(comment.text)
-    new_fields = fields_of(comment.text, parents.recover(archive, nicknames, at))
+    recovered = parents.recover(archive, nicknames, at)
+    new_fields = fields_of(comment.text, recovered)
     if old_fields != new_fields {
       disagreements.push(Disagreement { id: comment.id, old_fields, new_fields })
     }
@@ -24,6 +66,8 @@ pub fn compare(archive: Archive, nicknames: Nicknames) -> List<Disagreement> {
 }
 
 fn fields_of(stored: Str, recovered: Reply?) -> Fields {
+  claim are_fields_of(result, stored, recovered)
+
   reading = recovered?.reading
     else return Fields { nickname: none, quotation: none, is_clipped: false, words: stored }
 
@@ -37,6 +81,10 @@ fn fields_of(stored: Str, recovered: Reply?) -> Fields {
 
 fn differing_fields(a: Fields, b: Fields) -> List<Field> {
   claim result.is_empty() == (a == b)
+  claim result.has(:nickname) == (a.nickname != b.nickname)
+  claim result.has(:quotation) == (a.quotation != b.quotation)
+  claim result.has(:clipped) == (a.is_clipped != b.is_clipped)
+  claim result.has(:words) == (a.words != b.words)
 
   var fields = List<Field>()
   if a.nickname != b.nickname { fields.push(:nickname) }

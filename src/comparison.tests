@@ -47,3 +47,28 @@ test "a field that only one reader finds is a difference" {
   expect report(["问"])
     == "#1 nickname\n  old: \"乙\"\n  new: none\nThe readers agree on 0 of 1 comment.\n"
 }
+
+test "each field that differs is printed, whichever others do" {
+  differs = [each(false, true), each(false, true), each(false, true), each(false, true)]
+  OldSite.split.answer_next(Fields {
+    nickname: if differs[0] { "乙" } else { "甲" },
+    quotation: if differs[1] { "" } else { "问" },
+    is_clipped: differs[2],
+    words: if differs[3] { "答\n\u{202e}" } else { "答" },
+  })
+
+  entries = [
+    "#1 nickname\n  old: \"乙\"\n  new: \"甲\"\n",
+    "#1 quotation\n  old: \"\"\n  new: \"问\"\n",
+    "#1 clipped\n  old: true\n  new: false\n",
+    "#1 words\n  old: \"答\\n\\u202e\"\n  new: \"答\"\n",
+  ]
+
+  var expected = ""
+  for at, entry in entries {
+    if differs[at] { expected.add(entry) }
+  }
+
+  agreed = if expected.is_empty() { 1 } else { 0 }
+  expect report(["回复 甲：「问」答"]) == expected + "The readers agree on {agreed} of 1 comment.\n"
+}
