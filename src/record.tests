@@ -67,3 +67,7 @@ test "reported speech in a lost parent doesn't swallow the author's words" {
   record = OldSite.write("甲", `他说："好"。`, `我看"不好" 吧`, each(false, true))
   expect likeliest(readings(record)).words == `我看"不好" 吧`
 }
+
+test "if no quotation's marks balance, the shortest is taken" {
+  expect likeliest(readings("回复 甲：「「「「问」答」吧")).words == "答」吧"
+}

@@ -6,7 +6,7 @@ import ./comments { Comment }
 import ./made_up { Fragment, minute, text_of }
 import ./nicknames { Change, Nicknames }
 import ./old_site { OldSite }
-import ./parents
+import ./parents { Doubt, Parent }
 import ./trees
 
 type Author = u1 | u2 | u3
@@ -25,7 +25,7 @@ type Step =
   | repeat(author: Author, target: u8)
   | reply(author: Author, target: u8, page: u8, words: List<Fragment>, is_mobile: Bool)
 
-data Truth { parent: Size, words: Text, is_mobile: Bool }
+data Truth { parent: Size, nickname: Text, words: Text, is_mobile: Bool }
 data Post { comment: Comment, shown_with: List<Text>, truth: Truth?, possible_parents: List<Size> }
 type Site { now: Moment, posts: List<Post> = [], changes: List<Change> = [] }
 
@@ -36,8 +36,8 @@ fn Site.new() -> Site {
   site
 }
 
-fn Site.apply(edit self, step: Step) {
-  @now += 1m
+fn Site.apply(edit self, step: Step, delay: Duration = 1m) {
+  @now += delay
   match step {
     :rename(author, nickname) => {
       @changes.push(Change { author: author.name, since: @now, nickname: nickname.text })
@@ -51,9 +51,10 @@ fn Site.apply(edit self, step: Step) {
       @add(author, post.comment.answer, post.comment.text, post.truth)
     }
     :reply(author, target, page, words, is_mobile) => {
-      truth = Truth { parent: Int(target) % @posts.size, words: text_of(words), is_mobile }
-      parent = @posts[truth.parent]
+      parent_at = Int(target) % @posts.size
+      parent = @posts[parent_at]
       nickname = parent.shown_with[Int(page) % parent.shown_with.size]
+      truth = Truth { parent: parent_at, nickname, words: text_of(words), is_mobile }
       text = OldSite.write(nickname, parent.comment.text, truth.words, is_mobile)
       @add(author, parent.comment.answer, text, truth)
     }
@@ -79,16 +80,18 @@ fn Site.possible_parents(self, reply: Comment, is_mobile: Bool) -> List<Size> {
   for at, post in @posts {
     if post.comment.answer != reply.answer { continue }
     for nickname in post.shown_with {
-      pasted = OldSite.write(nickname, post.comment.text, "", is_mobile)
-      start = reply.text.first_chars(pasted.char_count())
-      closing = if is_mobile { `" ` } else { "」" }
-      if narrowed(start) == narrowed(pasted) and start.ends_with(closing) {
-        possible.push_unique(at)
-      }
+      if could_write(reply, nickname, post.comment, is_mobile) { possible.push_unique(at) }
     }
   }
 
   possible
+}
+
+fn could_write(reply: Comment, nickname: Str, parent: Comment, is_mobile: Bool) -> Bool {
+  pasted = OldSite.write(nickname, parent.text, "", is_mobile)
+  start = reply.text.first_chars(pasted.char_count())
+  closing = if is_mobile { `" ` } else { "」" }
+  narrowed(start) == narrowed(pasted) and start.ends_with(closing)
 }
 
 fn narrowed(text: Str) -> Text {
@@ -149,4 +152,152 @@ test "the trees have every comment once, below its parent, however the files are
   expect nodes.size == export.size
   expect nodes.map(node => (export[node.at].id, Int(node.depth)))
     == site.outline(1, none, 0) + site.outline(2, none, 0)
+}
+
+// A step that may happen at the same moment as the one before, and may be missing from the files.
+data Event { step: Step, is_simultaneous: Bool, is_lost: Bool }
+type Events = List<Event> where it.size <= 40
+
+// What's left of a site. The ids are shuffled too, so that they say nothing about time.
+data Export { posts: List<Post>, rows: List<Change>, ids: List<Int>, authors_with_gaps: Set<Text> }
+
+fn Export.new(events: [Event], seed: u32) -> Export {
+  var site = Site()
+  var rows = copy site.changes
+  var posts = copy site.posts
+  var authors_with_gaps = Set<Text>()
+  for event in events {
+    site.apply(event.step, if event.is_simultaneous { 0s } else { 1m })
+    if event.step is :rename(author, _) {
+      if event.is_lost {
+        authors_with_gaps.add(author.name)
+      } else {
+        rows.push(site.changes[site.changes.size - 1])
+      }
+    } else if not event.is_lost {
+      posts.push(site.posts[site.posts.size - 1])
+    }
+  }
+
+  var rng = random.new(seed), ids = List.filled_by(posts.size, at => at)
+  rng.shuffle(edit posts)
+  rng.shuffle(edit rows)
+  rng.shuffle(edit ids)
+  Export { posts, rows, ids, authors_with_gaps }
+}
+
+// The nicknames that the table gives an author from `start` to `end`: those that they took in that
+// time, and the last that they took before it.
+fn Export.nicknames_of(self, author: Str, start: Moment, end: Moment) -> List<Text> {
+  own = @rows.filter(row => row.author == author)
+  from = own.map(row => row.since).filter(since => since < start).max() else start
+  own.filter(row => from <= row.since <= end).map(row => row.nickname)
+}
+
+// What the files show about a post's parent, found by asking the old writer about every other post.
+fn Export.expected_parent(self, reply_at: Size) -> Parent? {
+  reply = @posts[reply_at].comment
+  truth = try @posts[reply_at].truth
+  var quoted = List<Size>(), named = List<Size>()
+  for at, post in @posts {
+    other = post.comment
+    if at == reply_at or other.answer != reply.answer or other.posted > reply.posted { continue }
+    if not could_write(reply, truth.nickname, other, truth.is_mobile) { continue }
+    quoted.push(at)
+    nicknames = @nicknames_of(other.author, other.posted, reply.posted)
+    if nicknames.any(nickname => narrowed(nickname) == narrowed(truth.nickname)) { named.push(at) }
+  }
+
+  if named is [only] {
+    is_earlier = @posts[only].comment.posted < reply.posted
+    return if is_earlier { :found(only) } else { :uncertain(:same_time, [only]) }
+  }
+
+  if named.size > 1 { return :uncertain(:tie, named) }
+  match quoted.size {
+    0 => :uncertain(:no_match, [])
+    1 => :uncertain(:wrong_nickname, quoted)
+    else => :uncertain(:tie, quoted)
+  }
+}
+
+// The position and depth of each post below `parent`, in reading order.
+fn Export.outline(self, expected: [Parent?], parent: Size?, depth: Int) -> List<(Int, Int)> {
+  var below = List<Size>()
+  for at, each in expected {
+    sure_parent = if each is some(:found(found)) { some(found) } else { none }
+    if sure_parent == parent { below.push(at) }
+  }
+
+  below.sort_by(at => (@posts[at].comment.answer, @posts[at].comment.posted, @ids[at]))
+  below.flat_map(at => [(Int(at), depth)] + @outline(expected, at, depth + 1))
+}
+
+// Checks all that's recovered from an export, and returns the doubts that came up.
+fn Export.check(self) -> List<Doubt> {
+  comments = List.filled_by(@posts.size, at => Comment { ..@posts[at].comment, id: @ids[at] })
+  nodes = trees.rebuild(Archive(comments), Nicknames(@rows))
+  expected = List.filled_by(@posts.size, at => @expected_parent(at))
+  expect nodes.map(node => (Int(node.at), Int(node.depth))) == @outline(expected, none, 0)
+
+  var doubts = List<Doubt>()
+  for node in nodes {
+    expect (node.reply is none) == (expected[node.at] is none)
+    (some(reply), some(truth)) = (node.reply, @posts[node.at].truth) else continue
+    expect reply.reading.pasted() + reply.reading.words == comments[node.at].text
+    var suspects = List<Size>()
+    match reply.parent {
+      :found(at) => {
+        expect expected[node.at] == :found(at)
+        suspects = [at]
+      }
+      :uncertain(doubt, candidates) => {
+        suspects = candidates.sorted()
+        expect expected[node.at] == :uncertain(doubt, suspects)
+        doubts.push(doubt)
+      }
+    }
+
+    // The rest is judged by what really happened, and not by what the files show.
+    real = @posts.find_where(post => post.comment.id == truth.parent) else continue
+    expect suspects.has(real) or @authors_with_gaps.has(comments[real].author)
+    if suspects == [real] { expect reply.reading.words == truth.words }
+    if suspects.has(real) { expect reply.reading.words.ends_with(truth.words) }
+  }
+
+  doubts
+}
+
+test "lost comments, lost nicknames and equal times give just the doubts that they should" (
+  events: Events,
+  seed: u32,
+) {
+  set_time_limit(120s)
+  _ = Export(events, seed).check()
+}
+
+fn random_event(edit rng: random.Rng) -> Event {
+  author = Author.all[rng.below(Author.all.size)]
+  words = List.filled_by(rng.below(4), _ => Fragment.all[rng.below(Fragment.all.size)])
+  target = u8(rng.below(256))
+  step: Step = match rng.below(8) {
+    0 | 1 => :rename(author, Nickname.all[rng.below(Nickname.all.size)])
+    2 => :post(author, 1 + rng.below(2), words)
+    3 => :repeat(author, target)
+    else => :reply(author, target, u8(rng.below(256)), words, rng.below(2) == 0)
+  }
+
+  Event { step, is_simultaneous: rng.below(2) == 0, is_lost: rng.below(4) == 0 }
+}
+
+// Generated inputs might stop reaching a doubt, and nobody would notice.
+test "busy sites with losses reach every kind of doubt, many times" {
+  set_time_limit(120s)
+  var rng = random.new(1), doubts = List<Doubt>()
+  for seed in 0..100 {
+    events = List.filled_by(25, _ => random_event(edit rng))
+    doubts.append(Export(events, u32(seed)).check())
+  }
+
+  for doubt in Doubt.all { expect doubts.count(each => each == doubt) >= 20 }
 }
