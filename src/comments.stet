@@ -23,11 +23,16 @@ pub InvalidLine is Shown {
 
 // A damaged line fails the whole export. If it were skipped, a tie might look like a sure match.
 pub fn parse(export: Str) -> List<Comment> {
+  // No line is dropped, unless it's blank.
+  spec lines = export.trim_prefix("\u{feff}").lines()
+  claim if succeeds { result.size == lines.count(line => not line.is_blank()) }
+
   // The output names a comment by its id, so no two may share one.
   claim if succeeds { result.all_distinct(comment => comment.id) }
 
   var comments = List<Comment>(), ids = Set<Int>()
   for index, line in export.trim_prefix("\u{feff}").lines() {
+    invariant comments.size == lines[..index].count(each => not each.is_blank())
     invariant comments.all_distinct(each => each.id) and every each in comments { ids.has(each.id) }
 
     if line.is_blank() { continue }

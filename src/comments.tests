@@ -16,3 +16,8 @@ test "a damaged line is refused, with its number" {
   damaged = each("问", `{"id":2}`, line.replace("+08:00", ""), line.replace("问", `\ud83d`))
   expect parse("\n{damaged}") fails InvalidLine { line_number: 2, problem: :malformed(_) }
 }
+
+test "only a line feed ends a line, so a raw separator stays in the author's words" {
+  text = "问{each("\u{2028}", "\u{2029}", "\u{85}", "\u{feff}")}答"
+  expect parse(line.replace(` 问\n`, text)).map(comment => comment.text) == [text]
+}
