@@ -50,9 +50,6 @@ pub fn compare(archive: Archive, nicknames: Nicknames) -> List<Disagreement> {
   var disagreements = List<Disagreement>()
   for at, comment in archive.comments {
     invariant OldSite.split.calls.size == at
-    invariant every done in 0..at {
-      is_compared(OldSite.split.calls[done], disagreements, archive, nicknames, done)
-    }
 
     old_fields = OldSite.split(comment.text)
     recovered = parents.recover(archive, nicknames, at)

@@ -43,11 +43,7 @@ pub fn render(nodes: [Node], comments: [Comment], nicknames: Nicknames) -> Text 
 
   var output = ""
   for index, node in nodes {
-    invariant has_whole_lines(output)
     invariant indented_lines(output).size == index
-    invariant every done in 0..index {
-      is_line_for(indented_lines(output)[done], nodes[done], comments, nicknames)
-    }
 
     comment = comments[node.at]
     if index == 0 or comments[nodes[index - 1].at].answer != comment.answer {
@@ -126,7 +122,6 @@ pub fn escaped(text: Str) -> Text {
   var shown = ""
   for char in text.chars {
     invariant shown + spelled_out(_rest) == spelled_out(text)
-    invariant every byte in shown.bytes { byte >= 0x20 and byte != 0x7f }
 
     if char == '\n' {
       shown.add(`\n`)

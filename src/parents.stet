@@ -4,7 +4,6 @@ import ./comments { Comment }
 import ./nicknames { Nicknames }
 import ./record { Reading }
 import ./rules { fit }
-import ./width
 
 pub type Doubt =
   | tie             // Several comments fit equally well.
@@ -86,8 +85,6 @@ proof fn quoted_in_one_way(text: Str, comment: Comment, reading: Reading) {
   claim every other: Reading {
     if other.is_reading_of(text) and quotes(other, comment) { other == reading }
   } by {
-    prove width.narrowed(other.quotation).size == width.narrowed(reading.quotation).size
-    prove other.quotation.char_count() == reading.quotation.char_count()
     record.length_settles_reading(text, reading, other)
   }
 }

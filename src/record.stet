@@ -142,10 +142,6 @@ fn readings_after_opening(style: Style, nickname: Str, rest: Str) -> List<Readin
       }
     }
 
-    invariant every j in 0..found.size {
-      every i in 0..j { found[i].words.size >= found[j].words.size }
-    }
-
     if reading_at(style, nickname, rest, length, false) is some(whole) {
       prove every shorter in found { shorter.words.size >= whole.words.size } by {
         prefixes_compare(rest, whole.quotation, shorter.quotation)

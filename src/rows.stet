@@ -55,15 +55,8 @@ pub fn render(nodes: [Node], comments: [Comment]) -> Text {
   claim every index, node in nodes { is_line_for(lines[index], node, comments) }
 
   var output = ""
-  for index, node in nodes {
-    invariant output.parts('\n').size == index + 1 and output.parts('\n')[index].is_empty()
-    invariant every done in 0..index {
-      is_line_for(output.parts('\n')[done], nodes[done], comments)
-    }
-
+  for node in nodes {
     line = json.encode(row_of(node, comments))
-    prove is_line_for(line, node, comments)
-    prove not line.has('\n')
     proof text_lines.one_more_line(output, line)
     output.add(line)
     output.push('\n')

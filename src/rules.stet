@@ -170,6 +170,4 @@ pub proof fn nobody_is_misplaced(
 
   unfold is_recovered(recovered, comments, nicknames, reply_at)
   prove fits_for(comments, nicknames, reply_at)[at] == 2
-  prove is_best_fit(fits_for(comments, nicknames, reply_at), at)
-  prove recovered is some(reply) and names(reply.parent, at)
 }

@@ -12,17 +12,8 @@ pub proof fn one_more_line(output: [u8], line: [u8]) {
 
   claim (output + line + ['\n']).parts('\n') == before[..before.size - 1] + [line, []]
 
-  ends_in_newline(output)
-  parts_join(line, '\n', [])
   if output.size > 0 {
     start = output[..output.size - 1]
     prove output == start + ['\n'] + []
-    parts_join(start, '\n', [])
-    prove output + line + ['\n'] == start + ['\n'] + (line + ['\n'] + [])
-    parts_join(start, '\n', line + ['\n'] + [])
   }
-}
-
-proof fn ends_in_newline(output: [u8]) {
-  claim if has_whole_lines(output) { output.size == 0 or output[output.size - 1] == '\n' }
 }

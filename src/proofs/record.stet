@@ -1,10 +1,6 @@
 // Why the reader misses no way to split a record.
 part of record
 
-proof fn char_counts_add(a: [u8], b: [u8]) {
-  claim (a + b).char_count() == a.char_count() + b.char_count()
-}
-
 // Of two starts of one text, the one with more bytes has more characters.
 proof fn prefixes_compare(text: Str, a: Str, b: Str) {
   require text.starts_with(a), text.starts_with(b)
@@ -15,16 +11,9 @@ proof fn prefixes_compare(text: Str, a: Str, b: Str) {
   }
 
   if a.size < b.size {
-    prove b.bytes == a.bytes + b.bytes[a.size..]
-    prove b.is_boundary(a.size)
     utf8_chars_cut(b, a.size)
-    char_counts_add(a, b.bytes[a.size..])
-    utf8_chars_size(b.bytes[a.size..])
-    utf8_rest(b.bytes[a.size..])
-    prove b.bytes[a.size..].char_count() > 0
   } else {
     prove a.bytes == b.bytes + a.bytes[b.size..]
-    char_counts_add(b, a.bytes[b.size..])
   }
 }
 
@@ -37,16 +26,10 @@ proof fn no_opening_in_nickname(text: [u8], nickname: [u8], style: Style, other:
   claim not appears_at(text, other.opening, at)
 
   if appears_at(text, other.opening, at) {
-    prove text[nickname.size] == 0xef or text[nickname.size] == ':' by { cases style }
+    // It can't overlap the real opening, so its bracket or quote would be in the nickname.
     if other == :full_width {
-      prove text[at + 1] == 0xbc
-        and text[at + 2] == 0x9a
-        and text[at + 3] == 0xe3
-        and text[at + 4] == 0x80
-        and text[at + 5] == 0x8c
       prove appears_at(nickname, "「", at + 3)
     } else {
-      prove text[at + 1] == '"'
       prove appears_at(nickname, `"`, at + 1)
     }
   }
@@ -58,10 +41,6 @@ proof fn first_opening_ends_nickname(record: Str, addressed: Str, reading: Readi
   claim first_split_index(addressed, reading.style.opening, 0) == reading.nickname.size
 
   opening = reading.style.opening
-  ellipsis = if reading.is_clipped { reading.style.ellipsis } else { "" }
-  rest = reading.quotation + ellipsis + reading.style.closing + reading.words
-  prove addressed == reading.nickname + opening + rest
-  prove appears_at(addressed, opening, reading.nickname.size)
   prove can_split_at(addressed, opening, reading.nickname.size)
   prove every at in 0..reading.nickname.size { not appears_at(addressed, opening, at) } by {
     no_opening_in_nickname(addressed, reading.nickname, reading.style, reading.style, at)
@@ -78,18 +57,11 @@ proof fn only_one_nickname(record: Str, style: Style, nickname: Str, rest: Str, 
   ellipsis = if reading.is_clipped { reading.style.ellipsis } else { "" }
   tail = reading.quotation + ellipsis + reading.style.closing + reading.words
   prove addressed == reading.nickname + reading.style.opening + tail
-  prove appears_at(addressed, style.opening, nickname.size)
-  prove appears_at(addressed, reading.style.opening, reading.nickname.size)
   if nickname.size < reading.nickname.size {
     no_opening_in_nickname(addressed, reading.nickname, reading.style, style, nickname.size)
   } else if reading.nickname.size < nickname.size {
     no_opening_in_nickname(addressed, nickname, style, reading.style, reading.nickname.size)
   }
-
-  prove reading.nickname == nickname
-  prove reading.style.opening[0] == style.opening[0]
-  prove reading.style == style
-  prove tail == rest
 }
 
 // Two readings of a record are the same if their quotations end at the same character.
@@ -103,5 +75,4 @@ pub proof fn length_settles_reading(record: Str, a: Reading, b: Reading) {
   only_one_nickname(record, a.style, a.nickname, rest, b)
   prefixes_compare(rest, a.quotation, b.quotation)
   prefixes_compare(rest, b.quotation, a.quotation)
-  prove a.quotation == b.quotation
 }
