@@ -40,6 +40,7 @@ fn choose(archive: Archive, nicknames: Nicknames, reply_at: Size, readings: [Rea
   claim rules.marks_ties(result.parent, fits)
   claim rules.gives_true_doubt(result.parent, fits, archive.comments, stored)
   claim rules.keeps_words(result, archive.comments, stored)
+  claim rules.cuts_at_a_candidate(result, archive.comments)
 
   best = best_matches(archive, nicknames, reply_at, readings)
 

@@ -22,6 +22,7 @@ pub spec fn is_recovered(
     and marks_ties(reply.parent, fits)
     and gives_true_doubt(reply.parent, fits, comments, stored)
     and keeps_words(reply, comments, stored)
+    and cuts_at_a_candidate(reply, comments)
 }
 
 // How well the comment at `at` fits a reply: 2 if the quotation and the nickname do, 1 if only the
@@ -121,6 +122,12 @@ pub spec fn keeps_words(reply: Reply, comments: [Comment], stored: Comment) -> B
       }
     }
   }
+}
+
+// Unless nothing fits, what's cut off is a quotation of the parent or of a candidate.
+pub spec fn cuts_at_a_candidate(reply: Reply, comments: [Comment]) -> Bool {
+  reply.parent is :uncertain(:no_match, _)
+    or any at, comment in comments { names(reply.parent, at) and quotes(reply.reading, comment) }
 }
 
 // Whether the comment at `at` is the parent or a candidate.
