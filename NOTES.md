@@ -34,6 +34,7 @@
 - Trees are ordered by answer, then time, then id. An uncertain reply starts its own tree, and keeps
   its replies.
 - The outline shows an author's latest nickname, or their account if the table has none. It spells
-  control characters as `\n` or `\u001b`, and stops indenting at 20 levels.
+  control characters as `\n` or `\u001b`, and stops indenting at 20 levels. A typed backslash is left
+  alone, so only `--json` tells a typed `\n` from a line break.
 - A damaged line, a repeated id or text that isn't Unicode fails the run before anything is printed.
   Unknown fields and columns are ignored.

@@ -65,17 +65,44 @@ A comment *fits* a reply if it's under the same answer, isn't later, would give 
 its author had that nickname at some time between the two.
 
 ## What's proved
-- A reply's parent is an earlier comment under the same answer.
-- A comment is chosen as the parent exactly when it's earlier and is the only one that fits. If two
-  fit equally well, the reply is uncertain, and both are among its candidates.
-- In each JSON row, `pasted` followed by `words` is the stored record, character for character. The
-  quotation that's cut off a reply is its parent's, if it has a parent.
+These hold for any comments and nickname rows, once the files have been read, in a run that finishes.
+[src/rules.stet](src/rules.stet) states the rules for a reply.
 
-Fitting is proved for the ways of splitting a record that the reader finds. That it finds them all
-is only tested.
+- A comment is treated as a reply exactly when its record has one of the two styles. The reader
+  finds every way to split it, so no comment that fits is missed.
+- A reply's parent is an earlier comment under the same answer. A comment is chosen exactly when it's
+  earlier and is the only one that fits.
+- If two comments fit equally well, the reply is uncertain. An uncertain reply's candidates are just
+  the comments that fit best, and its `doubt` is the true one.
+- If the comment that someone really answered is in the export, and the table shows that its author
+  had the pasted nickname, it's the parent or a candidate. As the parent, it leaves exactly the
+  author's words. As a candidate, it leaves words that end with all of theirs.
+- Every comment is in the trees exactly once. A reply is one level below its parent, in its parent's
+  branch, and any other comment is at the top level.
+- `trees --json` prints a line for each comment, with the recovered parent or doubt and candidates.
+  `pasted` followed by `words` is the stored record, character for character.
+- The outline has one indented line for each comment, with its depth (up to 20), id and author's
+  name. A reply shows its recovered parent and words, and an uncertain one says so and shows its
+  whole record. Only characters that are unsafe to print are changed, so no text can forge a line.
+- `compare` gives every record to the old reader, and finds each comment and field on which the two
+  readers differ.
+- Reading the export gives one comment for each line that isn't blank, and no two share an id.
+
+Where the proofs stop:
+- The claims and the code share the table of the two styles' punctuation. That it's what the old
+  writer uses is only tested, as is the old writer's narrowing of the same characters.
+- They don't show that a run finishes, or never panics.
 
 ## What's only tested
-On simulated sites whose records the old Python writes, each reply gets its real parent and exactly
-its author's words, or is a tie that includes the real parent, and each comment is in the trees once.
-Reading the files, which characters differ only in width, splitting an uncertain reply, the
-comparison, the printing and all of the Python are only tested too.
+- Decoding JSON and CSV, passing the files to the proved code, refusals and exit codes.
+- The order of the trees and of siblings, and the outline's headings and its wording of a doubt, with
+  the candidates in it.
+- Where the quotation is guessed to end when no comment fits.
+- The text that `compare` prints, and all of the Python.
+
+The main tests simulate sites whose records the old Python writes. On complete ones, each reply gets
+its real parent and words, or is a tie that includes the real parent. Others lose comments and
+nickname rows, and give events the same time. There each parent and doubt matches a slow model, and
+every kind of doubt has to come up. Scripts run the built program on 100,000 comments.
+
+A nickname in the table is checked as it's read. No other rule rests on a check at run time.
