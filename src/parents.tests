@@ -75,3 +75,17 @@ test "the parent decides where the author's words begin" {
   expect recover_last([said("u1", 1, "好」的"), said("u1", 2, "好"), reply])?.reading.words
     == "的」呢"
 }
+
+// The mobile site narrowed all that it pasted, so a full-width comma or mark there is the author's.
+test "words that only look like the mobile site's quotation are the author's own" {
+  typed = each(`回复 楼上:"你说得对，但是" 这句话不通`, `回复 阿Ｑ:"同意" 是什么意思`)
+  expect recover_last([said("u1", 1, "同意"), said("u2", 2, typed)]) is none
+}
+
+test "a mobile quotation can't run on into the author's full-width words" {
+  words = `不对，"好" 是反话`
+  reply = said("u2", 3, OldSite.write("甲", `他说："好`, words, true))
+  expect recover_last([reply])?.reading.words == words
+  expect parent_of_last([said("u1", 1, `他说："好`), said("u1", 2, `他说："好" 不对，"好`), reply])
+    == :found(0)
+}
