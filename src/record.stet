@@ -4,6 +4,8 @@
 // lists every way to read a record, and the comments that it could be quoting decide among them.
 part proofs/record
 
+import ./width
+
 // The site quoted at most this many characters.
 pub const quotation_length = 30
 
@@ -39,7 +41,14 @@ pub spec fn Reading.is_reading_of(self, record: Str) -> Bool {
   length = @quotation.char_count()
   @spells(record)
     and could_be_nickname(@nickname)
+    and @style.could_paste(@nickname)
+    and @style.could_paste(@quotation)
     and if @is_clipped { length == 30 } else { length <= 30 }
+}
+
+// The mobile site narrowed all that it pasted, so none of that is full-width.
+spec fn Style.could_paste(self, text: Str) -> Bool {
+  self == :full_width or width.narrowed(text) == text.chars.remaining()
 }
 
 spec fn could_be_nickname(text: [u8]) -> Bool {

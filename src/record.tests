@@ -63,6 +63,22 @@ test "whatever the old writer was given is one of the readings" (
   })
 }
 
+test "the old writer makes the same record from any of its readings" (
+  nickname: List<Fragment>,
+  quotation: List<Fragment>,
+  words: List<Fragment>,
+  style: Style,
+) {
+  typed = "回复 甲{text_of(nickname.first_items(1))}{style.opening}{text_of(quotation)}"
+    + style.closing
+    + text_of(words)
+  for reading in readings(typed) {
+    parent = reading.quotation + if reading.is_clipped { "还有" } else { "" }
+    is_mobile = reading.style == :half_width
+    expect OldSite.write(reading.nickname, parent, reading.words, is_mobile) == typed
+  }
+}
+
 test "reported speech in a lost parent doesn't swallow the author's words" {
   record = OldSite.write("甲", `他说："好"。`, `我看"不好" 吧`, each(false, true))
   expect likeliest(readings(record)).words == `我看"不好" 吧`

@@ -90,8 +90,8 @@ fn Site.possible_parents(self, reply: Comment, is_mobile: Bool) -> List<Size> {
 fn could_write(reply: Comment, nickname: Str, parent: Comment, is_mobile: Bool) -> Bool {
   pasted = OldSite.write(nickname, parent.text, "", is_mobile)
   start = reply.text.first_chars(pasted.char_count())
-  closing = if is_mobile { `" ` } else { "」" }
-  narrowed(start) == narrowed(pasted) and start.ends_with(closing)
+  if is_mobile { return start == pasted }
+  narrowed(start) == narrowed(pasted) and start.ends_with("」")
 }
 
 fn narrowed(text: Str) -> Text {
