@@ -20,7 +20,8 @@
 
 ## Other rules
 - A record is a reply only if the old writer could have made it. One whose quotation is too long or
-  never closes is an ordinary comment, and one that a person typed in the site's format is a reply.
+  never closes is an ordinary comment, as is one in the second style with a full-width character in
+  its nickname or quotation. One that a person typed in the site's format is a reply.
 - A nickname isn't empty, and has no `「`, straight double quote of either width, or line break.
 - Nicknames and quotations match in either width, but otherwise exactly.
 - A comment whose author had the nickname fits better than one whose author didn't. Nothing else

@@ -120,6 +120,8 @@ spec fn Reading.continues(self, style: Style, nickname: Str, rest: Str) -> Bool 
   length = @quotation.char_count()
   @style == style
     and @nickname == nickname
+    and style.could_paste(nickname)
+    and style.could_paste(@quotation)
     and rest
       == @quotation + (if @is_clipped { style.ellipsis } else { "" }) + style.closing + @words
     and if @is_clipped { length == 30 } else { length <= 30 }
@@ -199,6 +201,10 @@ fn reading_at(style: Style, nickname: Str, rest: Str, length: Int, is_clipped: B
   }
 
   words = try rest[quotation.size..].strip_prefix(style.ending(is_clipped))
+  if style == :half_width and not (width.is_narrow(nickname) and width.is_narrow(quotation)) {
+    return none
+  }
+
   Reading { style, nickname, quotation, is_clipped, words }
 }
 

@@ -19,6 +19,12 @@ pub fn narrow(text: Str) -> List<Char> {
   text.char_list().map(narrow_char)
 }
 
+pub fn is_narrow(text: Str) -> Bool {
+  claim result == (narrowed(text) == text.chars.remaining())
+
+  narrow(text) == text.char_list()
+}
+
 // This is asked for every candidate for a parent, so it doesn't allocate.
 pub fn is_same(a: Str, b: Str) -> Bool {
   claim result == (narrowed(a) == narrowed(b))
