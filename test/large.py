@@ -51,7 +51,7 @@ class Site:
 
 def run(command, *options):
     arguments = [os.environ["PROGRAM"], command, "comments", "nicknames", *options]
-    done = subprocess.run(arguments, stdout=subprocess.PIPE)
+    done = subprocess.run(arguments, stdout=subprocess.PIPE, timeout=60 * SCALE)
     return done.returncode, done.stdout.splitlines()
 
 
@@ -109,6 +109,16 @@ def everyone_agrees(size):
     return site
 
 
+def popular_comment(size):
+    """Everyone answers one long comment, so their records begin alike. Its author thanks each."""
+    site = Site(authors=size + 1)
+    question = site.post(size, 1, None, "在这条评论下面回复你最喜欢的一本书，我会一一回复大家，谢谢支持！")
+    for author in range(size):
+        site.post(size, 1, site.post(author, 1, question, f"第{author}本"), "谢谢")
+    return site
+
+
 assert check(busy_site(100_000 * SCALE), readers_differ=True) < 1000 * SCALE
 assert check(one_chain(100_000 * SCALE), readers_differ=True) == 0
 assert check(everyone_agrees(2000 * SCALE), readers_differ=False) == 0
+assert check(popular_comment(50_000 * SCALE), readers_differ=True) == 0
