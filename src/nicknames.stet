@@ -63,11 +63,18 @@ pub fn Nicknames.was_called(self, author: Str, nickname: Str, start: Moment, end
   }
 
   changes = @by_author.get(author) else return false
-  changes.any(change => {
-    change.since <= end
-      and width.is_same(change.nickname, nickname)
-      and not changes.any(next => change.since < next.since < start)
-  })
+
+  // The changes that count begin with the last one before `start`.
+  first = changes.map(change => change.since).filter(since => since < start).max() else start
+  prove every next in changes {
+    (next.since < start) == (next.since <= first and first < start)
+  }
+
+  prove every change in changes {
+    (first <= change.since) == @is_in_force(change, max(start, change.since))
+  }
+
+  changes.any(change => first <= change.since <= end and width.is_same(change.nickname, nickname))
 }
 
 // Whether this is the author's latest nickname, or their account if the table has none.
