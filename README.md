@@ -41,8 +41,8 @@ With `--json`, each comment is a line whose `kind` is `comment`, `reply` (with a
 
 The exit code is 1 if `compare` finds a difference, and 2 for bad input or lost output.
 
-A million comments take about ten seconds and a gigabyte. Identical comments under one answer take
-quadratic time: 20,000 of them, each with a reply, take ten seconds too.
+A million comments take about ten seconds and a gigabyte. Large ties cost more, since each lists
+all its candidates: two people who answer each other 5,000 times make 40 MB of output.
 
 ## Input
 Both files are UTF-8, may be in any order, and give times in RFC 3339. Those in sample/ are made up.
@@ -103,6 +103,7 @@ Where the proofs stop:
 The main tests simulate sites whose records the old Python writes. On complete ones, each reply gets
 its real parent and words, or is a tie that includes the real parent. Others lose comments and
 nickname rows, and give events the same time. There each parent and doubt matches a slow model, and
-every kind of doubt has to come up. Scripts run the built program on 100,000 comments.
+every kind of doubt has to come up. Scripts run the built program on 100,000 comments, and check that
+crowding them under one answer, author or nickname doesn't make it much slower.
 
 A nickname in the table is checked as it's read. No other rule rests on a check at run time.

@@ -19,25 +19,53 @@ fn excerpt_of(comment: Comment) -> Excerpt {
   }
 }
 
-pub type Archive { pub readonly comments: List<Comment>, by_excerpt: Map<Excerpt, List<Size>> }
+fn excerpt_in(reading: Reading, answer: Int) -> Excerpt {
+  Excerpt { answer, narrowed: width.narrow(reading.quotation), is_clipped: reading.is_clipped }
+}
+
+pub type Archive {
+  pub readonly comments: List<Comment>,
+  by_excerpt: Map<Excerpt, List<Size>>,
+  by_author: Map<(Size, Text), List<Size>>,  // The number is the first position with the excerpt.
+}
   // The index lists every comment under its excerpt, and under no other.
   claim every at, comment in @comments {
     @by_excerpt.get(excerpt_of(comment)) is some(positions) and positions.has(at)
   }
   claim every excerpt, positions in @by_excerpt {
-    every at in positions { at < @comments.size and excerpt_of(@comments[at]) == excerpt }
+    positions.size > 0
+      and every at in positions { at < @comments.size and excerpt_of(@comments[at]) == excerpt }
+  }
+
+  // The second index divides each of those lists by author.
+  claim every _, positions in @by_excerpt {
+    every at in positions {
+      @by_author.get((positions[0], @comments[at].author)) is some(own) and own.has(at)
+    }
+  }
+  claim every key, own in @by_author {
+    key.0 < @comments.size and every at in own {
+      at < @comments.size
+        and excerpt_of(@comments[at]) == excerpt_of(@comments[key.0])
+        and @comments[at].author == key.1
+    }
   }
 
 pub fn Archive.new(take comments: List<Comment>) -> Archive {
   claim result.comments == old comments
 
-  var archive = Archive { comments: [], by_excerpt: Map() }
+  var archive = Archive { comments: [], by_excerpt: Map(), by_author: Map() }
   for comment in take comments { archive.add(comment) }
   archive
 }
 
 fn Archive.add(edit self, take comment: Comment) {
-  @by_excerpt.get_or_insert(excerpt_of(comment), []).push(@comments.size)
+  claim @comments == old @comments + [old comment]
+
+  at = @comments.size
+  edit positions = @by_excerpt.get_or_insert(excerpt_of(comment), [])
+  positions.push(at)
+  @by_author.get_or_insert((positions[0], comment.author), []).push(at)
   @comments.push(comment)
 }
 
@@ -48,11 +76,35 @@ pub fn Archive.quoted_by(self, answer: Int, reading: Reading) -> List<Size> {
     result.has(at) == (comment.answer == answer and quotes(reading, comment))
   }
 
-  excerpt = Excerpt {
-    answer,
-    narrowed: width.narrow(reading.quotation),
-    is_clipped: reading.is_clipped,
+  @by_excerpt.get(excerpt_in(reading, answer)) else []
+}
+
+// The same, but only those that these authors wrote. Thousands of comments may begin alike, and
+// thousands of authors may share a nickname, so this goes through whichever are fewer.
+pub fn Archive.quoted_among(self, answer: Int, reading: Reading, authors: Set<Text>) -> List<Size> {
+  claim every at in result { at < @comments.size }
+  claim every at, comment in @comments {
+    result.has(at)
+      == (comment.answer == answer and quotes(reading, comment) and authors.has(comment.author))
   }
 
-  @by_excerpt.get(excerpt) else []
+  positions = @by_excerpt.get(excerpt_in(reading, answer)) else return []
+  if positions.size <= authors.size {
+    return positions.filter(at => authors.has(@comments[at].author))
+  }
+
+  var found = List<Size>()
+  for author in authors {
+    invariant every at in found {
+      at < @comments.size and positions.has(at) and authors.has(@comments[at].author)
+    }
+
+    invariant every at in positions {
+      if authors.has(@comments[at].author) and not _rest.has(@comments[at].author) { found.has(at) }
+    }
+
+    if @by_author.get((positions[0], author)) is some(own) { found.extend(own) }
+  }
+
+  found
 }

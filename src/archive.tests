@@ -24,3 +24,21 @@ test "width doesn't matter" {
 test "another answer's comments aren't found" {
   expect quoted(["同意"], "回复 甲：「同意」好", answer: 2) == []
 }
+
+test "some authors' comments are found once each, whether they or the authors are fewer" (
+  posts: List<(Bool, u8)>,
+  wanted: List<u8>,
+) {
+  archive = Archive(posts.map(((agrees, author)) => Comment {
+    id: 1,
+    answer: 1,
+    author: "u{author % 8}",
+    posted: minute(0),
+    text: if agrees { "同意" } else { "反对" },
+  }))
+
+  authors = Set.of(wanted.map(author => "u{author % 8}"))
+  reading = record.readings("回复 甲：「同意」好")[0]
+  expect archive.quoted_among(1, reading, authors).sorted()
+    == archive.quoted_by(1, reading).filter(at => authors.has(archive.comments[at].author))
+}

@@ -12,6 +12,7 @@ Change is csv.Csv
 pub type Nicknames {
   pub readonly rows: ProofOnly<List<Change>>,
   by_author: Map<Text, List<Change>>,
+  holders: Map<List<Char>, Set<Text>>,
 }
   // Each row that was given is listed under its author, and nothing else is.
   claim every row in @rows {
@@ -21,11 +22,22 @@ pub type Nicknames {
     every change in changes { change.author == author and @rows.has(change) }
   }
 
+  // Each author is listed under every nickname that they ever had, narrowed.
+  claim every row in @rows {
+    @holders.get(width.narrow(row.nickname)) is some(authors) and authors.has(row.author)
+  }
+
 // The changes may be in any order.
 pub fn Nicknames.new(changes: [Change]) -> Nicknames {
   claim result.rows == changes
 
-  Nicknames { rows: proof_only(changes), by_author: changes.group_by(change => change.author) }
+  var holders = Map<List<Char>, Set<Text>>()
+  for change in changes {
+    holders.get_or_insert(width.narrow(change.nickname), Set()).add(change.author)
+  }
+
+  by_author = changes.group_by(change => change.author)
+  Nicknames { rows: proof_only(changes), by_author, holders }
 }
 
 pub fn Nicknames.parse(table_text: Str) -> Nicknames {
@@ -75,6 +87,17 @@ pub fn Nicknames.was_called(self, author: Str, nickname: Str, start: Moment, end
   }
 
   changes.any(change => first <= change.since <= end and width.is_same(change.nickname, nickname))
+}
+
+// Everyone who ever had this nickname, in either width, or none if nobody did.
+pub fn Nicknames.holders_of(self, nickname: Str) -> read Set<Text>? {
+  claim every row in @rows {
+    if width.narrowed(row.nickname) == width.narrowed(nickname) {
+      result is some(authors) and authors.has(row.author)
+    }
+  }
+
+  @holders.get(width.narrow(nickname))
 }
 
 // Whether this is the author's latest nickname, or their account if the table has none.

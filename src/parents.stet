@@ -103,22 +103,25 @@ spec fn Match.fit(self) -> Int {
   if @has_nickname { 2 } else { 1 }
 }
 
+// The comments that fit at least by their quotation, or with `needs_nickname`, by both.
 fn matches(
   archive: Archive,
   nicknames: Nicknames,
   reply_at: Size,
   readings: [Reading],
+  needs_nickname: Bool,
 ) -> List<Match> {
   require reply_at < archive.comments.size
   proved require record.are_all_readings(readings, archive.comments[reply_at].text)
+  spec level = if needs_nickname { 2 } else { 1 }
   claim every each in result {
     each.is_quoted(archive.comments, readings)
-      and each.fit() <= fit(archive.comments, nicknames, reply_at, each.at)
+      and each.fit() == level
+      and level <= fit(archive.comments, nicknames, reply_at, each.at)
   }
 
   claim every at in 0..archive.comments.size {
-    best = fit(archive.comments, nicknames, reply_at, at)
-    best == 0 or any each in result { each.at == at and each.fit() == best }
+    fit(archive.comments, nicknames, reply_at, at) < level or any each in result { each.at == at }
   }
 
   reply = archive.comments[reply_at]
@@ -129,27 +132,37 @@ fn matches(
         if at != reply_at
             and comment.answer == reply.answer
             and comment.posted <= reply.posted
-            and quotes(readings[done], comment) {
-          found.has(Match {
-            at,
-            reading_at: done,
-            has_nickname: nicknames.had(
-              comment.author,
-              readings[done].nickname,
-              comment.posted,
-              reply.posted,
-            ),
-          })
+            and quotes(readings[done], comment)
+            and (not needs_nickname
+              or nicknames.had(
+                comment.author,
+                readings[done].nickname,
+                comment.posted,
+                reply.posted,
+              )) {
+          found.has(Match { at, reading_at: done, has_nickname: needs_nickname })
         }
       }
     }
 
-    found.append(archive.quoted_by(reply.answer, reading).filter_map(at => {
+    quoted = if needs_nickname {
+      holders = nicknames.holders_of(reading.nickname) else continue
+      archive.quoted_among(reply.answer, reading, holders)
+    } else {
+      archive.quoted_by(reply.answer, reading)
+    }
+
+    found.append(quoted.filter_map(at => {
       comment = archive.comments[at]
       if at == reply_at or comment.posted > reply.posted { return none }
-      has_nickname =
-        nicknames.was_called(comment.author, reading.nickname, comment.posted, reply.posted)
-      some(Match { at, reading_at, has_nickname })
+      if needs_nickname
+          and not nicknames.was_called(
+            comment.author, reading.nickname, comment.posted, reply.posted,
+          ) {
+        return none
+      }
+
+      some(Match { at, reading_at, has_nickname: needs_nickname })
     }))
   }
 
@@ -176,7 +189,7 @@ fn best_matches(
     own <= best and result.any(each => each.at == at) == (own == best and own > 0)
   }
 
-  var found = matches(archive, nicknames, reply_at, readings)
-  if found.any(each => each.has_nickname) { found.retain(each => each.has_nickname) }
-  found
+  named = matches(archive, nicknames, reply_at, readings, needs_nickname: true)
+  if not named.is_empty() { return named }
+  matches(archive, nicknames, reply_at, readings, needs_nickname: false)
 }

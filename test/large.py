@@ -121,4 +121,4 @@ def popular_comment(size):
 assert check(busy_site(100_000 * SCALE), readers_differ=True) < 1000 * SCALE
 assert check(one_chain(100_000 * SCALE), readers_differ=True) == 0
 assert check(everyone_agrees(2000 * SCALE), readers_differ=False) == 0
-assert check(popular_comment(50_000 * SCALE), readers_differ=True) == 0
+assert check(popular_comment(50_000 * SCALE), readers_differ=False) == 0
