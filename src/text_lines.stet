@@ -11,9 +11,4 @@ pub proof fn one_more_line(output: [u8], line: [u8]) {
   require has_whole_lines(output), not line.has('\n')
 
   claim (output + line + ['\n']).parts('\n') == before[..before.size - 1] + [line, []]
-
-  if output.size > 0 {
-    start = output[..output.size - 1]
-    prove output == start + ['\n'] + []
-  }
 }
