@@ -8,11 +8,27 @@
   comment's author had in that time fits equally well.
 - **Is a comment with the same timestamp as a reply earlier?** We say no, so it's never the parent.
   But it might have been, so if it fits as well as any other, the reply is uncertain.
+- **When no comment fits, may `words` lack some of the author's words?** It can today. A reply of
+  `少了个」吧` to a lost `他说「好` gets `吧`, and the rest goes in `pasted`. Cutting at the first closing
+  mark would lose nothing, but would leave part of every nested quotation in `words`.
+- **Is a reply sure if its real parent may have been deleted?** We say yes, if just one comment fits.
+  But one person's replies to a long comment all begin alike, so if one is deleted, its replies go to
+  another. Only a list of the deleted comments could show that.
+- **Could an author who isn't in the table have had the nickname?** We say no, so their comment loses
+  to one whose author is known to have had it. The alternative is to call that a tie.
+- **Should the first style match in either width?** It does, though the old writer narrows only the
+  second. So `好！` and `好!` tie, and a reply to 阿Ｑ's lost `同意` goes to 阿Q's. Exact matching would
+  settle both, but would lose parents if a real export has had its widths changed.
+- **Should a tie in which nobody had the nickname have a doubt of its own?** It's a plain `tie`, though
+  the real parent is probably lost. In a crowded thread it lists thousands of candidates.
+- **Should the outline escape a backslash?** It doesn't, so `C:\new` looks as if it had a line break.
+  Escaping would make it exact, but would double every backslash that was typed.
 
 ## Rules that must always hold
 1. A reply's parent is always an earlier comment under the same answer.
 2. When two comments fit a quotation equally well, the reply is marked uncertain.
-3. Each author's own words survive character for character.
+3. Each author's own words survive character for character. If the real parent or its author's
+   nickname is missing, their start may be in `pasted`.
 4. Nobody is shown answering the wrong comment, so long as the right one is in the export and its
    author's nicknames are in the table.
 5. Every comment appears in the trees exactly once.
@@ -22,12 +38,12 @@
 - A record is a reply only if the old writer could have made it. One whose quotation is too long or
   never closes is an ordinary comment, as is one in the second style with a full-width character in
   its nickname or quotation. One that a person typed in the site's format is a reply.
-- A nickname isn't empty, and has no `「`, straight double quote of either width, or line break.
-- Nicknames and quotations match in either width, but otherwise exactly.
+- A nickname isn't empty, and has no `「`, straight double quote of either width, or line feed.
 - A comment whose author had the nickname fits better than one whose author didn't. Nothing else
   breaks a tie.
 - At the moment of a change, both nicknames count. Two changes at the same moment both count, until
-  the next.
+  the next, and the outline shows the one that the table lists first.
+- Times are compared to the microsecond, and a leap second is read as the second that follows it.
 - If tied comments disagree on where the quotation ends, the shortest is taken, so `words` may begin
   with some of the quotation, but lacks nothing.
 - If no comment fits, the quotation ends at the first closing mark where its own marks balance. That
@@ -35,7 +51,6 @@
 - Trees are ordered by answer, then time, then id. An uncertain reply starts its own tree, and keeps
   its replies.
 - The outline shows an author's latest nickname, or their account if the table has none. It spells
-  control characters as `\n` or `\u001b`, and stops indenting at 20 levels. A typed backslash is left
-  alone, so only `--json` tells a typed `\n` from a line break.
+  control characters as `\n` or `\u001b`, and stops indenting at 20 levels.
 - A damaged line, a repeated id or text that isn't Unicode fails the run before anything is printed.
   Unknown fields and columns are ignored.

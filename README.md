@@ -62,7 +62,9 @@ ellipsis is there only if the parent was longer. The second style also narrows t
 characters in the nickname and the quotation.
 
 A comment *fits* a reply if it's under the same answer, isn't later, would give that quotation, and
-its author had that nickname at some time between the two.
+its author had that nickname at some time between the two. Full-width characters count as the same
+as their narrow forms, in both styles. If no comment fits, those that match all but the nickname are
+the candidates, and several of them are a `tie` too. So a tie needn't include the real parent.
 
 ## What's proved
 These hold for any comments and nickname rows, once the files have been read, in a run that finishes.
@@ -83,14 +85,19 @@ These hold for any comments and nickname rows, once the files have been read, in
   `pasted` followed by `words` is the stored record, character for character.
 - The outline has one indented line for each comment, with its depth (up to 20), id and author's
   name. A reply shows its recovered parent and words, and an uncertain one says so and shows its
-  whole record. Only characters that are unsafe to print are changed, so no text can forge a line.
+  whole record. Only characters that are unsafe to print are changed, so no text can add a line.
 - `compare` gives every record to the old reader, and finds each comment and field on which the two
   readers differ.
 - Reading the export gives one comment for each line that isn't blank, and no two share an id.
 
 Where the proofs stop:
+- If the real parent or its author's nickname is missing from the files, another comment that fits
+  is taken as the parent, with no warning. And `words` may then lack the start of the author's
+  words, which is in `pasted`.
+- Only `--json` is exact. In the outline, a typed `\n` looks like a line break, and a nickname such
+  as `丁 → #1` looks like a link.
 - The claims and the code share the table of the two styles' punctuation. That it's what the old
-  writer uses is only tested, as is the old writer's narrowing of the same characters.
+  writer uses is only tested, as is which characters the old writer narrows, and where.
 - They don't show that a run finishes, or never panics.
 
 ## What's only tested
@@ -98,6 +105,7 @@ Where the proofs stop:
 - The order of the trees and of siblings, and the outline's headings and its wording of a doubt, with
   the candidates in it.
 - Where the quotation is guessed to end when no comment fits.
+- That a candidate is listed only once, and that `compare` lists nothing but the true differences.
 - The text that `compare` prints, and all of the Python.
 
 The main tests simulate sites whose records the old Python writes. On complete ones, each reply gets
