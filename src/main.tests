@@ -33,6 +33,33 @@ fn with_records(records: [Text], scene: fn()) {
   })
 }
 
+// A line of the export, with its time as it's written there.
+fn posted(id: Int, author: Str, time: Str, text: Str, answer: Int = 1) -> Text {
+  json.object()
+    .put("id", id)
+    .put("answer", answer)
+    .put("author", author)
+    .put("posted", time)
+    .put("text", text)
+    .finish()
+}
+
+const three_authors = """
+  author,since,nickname
+  u1,2015-01-01T00:00:00Z,甲
+  u2,2015-01-01T00:00:00Z,乙
+  u3,2015-01-01T00:00:00Z,丙
+
+  """
+
+fn with_export(lines: [Text], scene: fn()) {
+  with_sample(() => {
+    write_file("comments", lines.join("\n"))
+    write_file("nicknames", three_authors)
+    scene()
+  })
+}
+
 test "the sample's trees" with scenarios {
   expected = """
     answer 101
@@ -97,6 +124,52 @@ test "any words come out of the command as they went in" (start: List<Fragment>,
     lines = run_command("trees comments nicknames --json").stdout
     expect lines.lines().map(line => json.decode<Row>(line).words)
       == ["问", words, words, "说" + words]
+  })
+}
+
+test "a reply to a lost comment keeps its words, whatever marks are in them" with scenarios {
+  export = [
+    posted(2, "u2", "2015-03-01T10:05:00Z", "回复 甲：「他说「好」少了个」吧"),
+    posted(3, "u3", "2015-03-01T10:06:00Z", `回复 甲:"他说:"好" 少了个" 吧`),
+  ]
+
+  with_export(export, () => {
+    expect run_command("trees comments nicknames --json").stdout.lines() == [
+      `{"id":2,"answer":1,"author":"u2","kind":"uncertain","doubt":"no_match","candidates":[],`
+        + `"pasted":"回复 甲：「他说「好」","words":"少了个」吧"}`,
+      `{"id":3,"answer":1,"author":"u3","kind":"uncertain","doubt":"no_match","candidates":[],`
+        + `"pasted":"回复 甲:\"他说:\"好\" ","words":"少了个\" 吧"}`,
+    ]
+    expect run_command("compare comments nicknames")
+      == CommandResult { stdout: "The readers agree on 2 of 2 comments.\n" }
+  })
+}
+
+test "a nested quotation's tail is left in the words only if its comment is lost" with scenarios {
+  nested = "回复 乙：「回复 甲：「同意」为什么？」不为什么"
+  clipped = "回复 丙：「{"一二三四五六七八九十".repeat(3)}……」"
+  export = [
+    posted(1, "u1", "2015-03-01T10:00:00Z", "同意"),
+    posted(2, "u2", "2015-03-01T10:01:00Z", "回复 甲：「同意」为什么？"),
+    posted(3, "u1", "2015-03-01T10:02:00Z", nested),
+    posted(6, "u1", "2015-03-01T10:02:00Z", nested, answer: 2),
+    posted(8, "u2", "2015-03-01T10:03:00Z", clipped + "太长了", answer: 2),
+  ]
+
+  with_export(export, () => {
+    expect run_command("trees comments nicknames --json").stdout.lines() == [
+      `{"id":1,"answer":1,"author":"u1","kind":"comment","pasted":"","words":"同意"}`,
+      `{"id":2,"answer":1,"author":"u2","kind":"reply","parent":1,`
+        + `"pasted":"回复 甲：「同意」","words":"为什么？"}`,
+      `{"id":3,"answer":1,"author":"u1","kind":"reply","parent":2,`
+        + `"pasted":"回复 乙：「回复 甲：「同意」为什么？」","words":"不为什么"}`,
+      `{"id":6,"answer":2,"author":"u1","kind":"uncertain","doubt":"no_match","candidates":[],`
+        + `"pasted":"回复 乙：「回复 甲：「同意」","words":"为什么？」不为什么"}`,
+      `{"id":8,"answer":2,"author":"u2","kind":"uncertain","doubt":"no_match","candidates":[],`
+        + `"pasted":"`
+        + clipped
+        + `","words":"太长了"}`,
+    ]
   })
 }
 
