@@ -41,6 +41,7 @@ fn choose(archive: Archive, nicknames: Nicknames, reply_at: Size, readings: [Rea
   claim rules.gives_true_doubt(result.parent, fits, archive.comments, stored)
   claim rules.keeps_words(result, archive.comments, stored)
   claim rules.cuts_at_a_candidate(result, archive.comments)
+  claim rules.keeps_words_if_nothing_fits(result, stored)
 
   best = best_matches(archive, nicknames, reply_at, readings)
 

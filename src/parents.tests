@@ -1,5 +1,5 @@
 import ./comments { Comment }
-import ./made_up { minute }
+import ./made_up { Fragment, minute, text_of }
 import ./old_site { OldSite }
 
 // u1 gives up 甲 at minute 10, and u3 takes it at minute 20.
@@ -74,6 +74,22 @@ test "the parent decides where the author's words begin" {
   expect recover_last([said("u1", 1, "好」的"), reply])?.reading.words == "呢"
   expect recover_last([said("u1", 1, "好」的"), said("u1", 2, "好"), reply])?.reading.words
     == "的」呢"
+}
+
+// Random texts seldom put an opening and a closing mark close enough, so this tries every mix.
+test "whatever a lost comment ended with, a reply to it keeps all its words" {
+  (start, is_mobile) = ("说".repeat(each(0, 20, 28, 30)), each(false, true))
+  for last in Fragment.all {
+    for first in Fragment.all {
+      for second in Fragment.all {
+        words = text_of([first, second])
+        reply = said("u2", 3, OldSite.write("甲", start + last.text, words, is_mobile))
+        expect recover_last([reply]) is some(recovered)
+          and recovered.parent == :uncertain(:no_match, [])
+          and recovered.reading.words.ends_with(words)
+      }
+    }
+  }
 }
 
 // The mobile site narrowed all that it pasted, so a full-width comma or mark there is the author's.

@@ -23,6 +23,7 @@ pub spec fn is_recovered(
     and gives_true_doubt(reply.parent, fits, comments, stored)
     and keeps_words(reply, comments, stored)
     and cuts_at_a_candidate(reply, comments)
+    and keeps_words_if_nothing_fits(reply, stored)
 }
 
 // How well the comment at `at` fits a reply: 2 if the quotation and the nickname do, 1 if only the
@@ -128,6 +129,16 @@ pub spec fn keeps_words(reply: Reply, comments: [Comment], stored: Comment) -> B
 pub spec fn cuts_at_a_candidate(reply: Reply, comments: [Comment]) -> Bool {
   reply.parent is :uncertain(:no_match, _)
     or any at, comment in comments { names(reply.parent, at) and quotes(reply.reading, comment) }
+}
+
+// A lost comment may have said anything. So however the site came to write this record, the words
+// end with all that the author wrote.
+pub spec fn keeps_words_if_nothing_fits(reply: Reply, stored: Comment) -> Bool {
+  if reply.parent is :uncertain(:no_match, _) {
+    every written: Reading {
+      if written.is_reading_of(stored.text) { reply.reading.words.ends_with(written.words) }
+    }
+  }
 }
 
 // Whether the comment at `at` is the parent or a candidate.

@@ -259,6 +259,7 @@ fn Export.check(self) -> List<Doubt> {
     }
 
     // The rest is judged by what really happened, and not by what the files show.
+    if suspects.is_empty() { expect reply.reading.words.ends_with(truth.words) }
     real = @posts.find_where(post => post.comment.id == truth.parent) else continue
     expect suspects.has(real) or @authors_with_gaps.has(comments[real].author)
     if suspects == [real] { expect reply.reading.words == truth.words }
