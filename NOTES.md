@@ -8,9 +8,6 @@
   comment's author had in that time fits equally well.
 - **Is a comment with the same timestamp as a reply earlier?** We say no, so it's never the parent.
   But it might have been, so if it fits as well as any other, the reply is uncertain.
-- **When no comment fits, may `words` lack some of the author's words?** It can today. A reply of
-  `少了个」吧` to a lost `他说「好` gets `吧`, and the rest goes in `pasted`. Cutting at the first closing
-  mark would lose nothing, but would leave part of every nested quotation in `words`.
 - **Is a reply sure if its real parent may have been deleted?** We say yes, if just one comment fits.
   But one person's replies to a long comment all begin alike, so if one is deleted, its replies go to
   another. Only a list of the deleted comments could show that.
@@ -27,8 +24,7 @@
 ## Rules that must always hold
 1. A reply's parent is always an earlier comment under the same answer.
 2. When two comments fit a quotation equally well, the reply is marked uncertain.
-3. Each author's own words survive character for character. If the real parent or its author's
-   nickname is missing, their start may be in `pasted`.
+3. Each author's own words survive character for character.
 4. Nobody is shown answering the wrong comment, so long as the right one is in the export and its
    author's nicknames are in the table.
 5. Every comment appears in the trees exactly once.
@@ -46,8 +42,6 @@
 - Times are compared to the microsecond, and a leap second is read as the second that follows it.
 - If tied comments disagree on where the quotation ends, the shortest is taken, so `words` may begin
   with some of the quotation, but lacks nothing.
-- If no comment fits, the quotation ends at the first closing mark where its own marks balance. That
-  is a guess, since a stray mark can mislead it, so the whole record is always given too.
 - Trees are ordered by answer, then time, then id. An uncertain reply starts its own tree, and keeps
   its replies.
 - The outline shows an author's latest nickname, or their account if the table has none. It spells

@@ -66,6 +66,16 @@ its author had that nickname at some time between the two. Full-width characters
 as their narrow forms, in both styles. If no comment fits, those that match all but the nickname are
 the candidates, and several of them are a `tie` too. So a tie needn't include the real parent.
 
+## When the parent is lost
+The input can't show where a lost comment ended. So a `no_match` reply is cut after the shortest
+quotation that the old writer could have pasted, by `trees` and `compare` alike. There are two limits:
+
+- Its `words` lack nothing, but may begin with the tail of a nested quotation.
+  `回复 乙：「回复 甲：「同意」为什么？」不为什么` gives `为什么？」不为什么`.
+- A surviving comment can be mistaken for the lost parent, or for one whose author's nickname is
+  missing from the table. If it alone fits, it's the parent, with no warning. As a parent or a
+  candidate it decides the cut, so the start of the author's words may end up in `pasted`.
+
 ## What's proved
 These hold for any comments and nickname rows, once the files have been read, in a run that finishes.
 [src/rules.stet](src/rules.stet) states the rules for a reply.
@@ -79,6 +89,7 @@ These hold for any comments and nickname rows, once the files have been read, in
 - If the comment that someone really answered is in the export, and the table shows that its author
   had the pasted nickname, it's the parent or a candidate. As the parent, it leaves exactly the
   author's words. As a candidate, it leaves words that end with all of theirs.
+- A `no_match` reply's words end with all that its author wrote, whatever the lost comment said.
 - Every comment is in the trees exactly once. A reply is one level below its parent, in its parent's
   branch, and any other comment is at the top level.
 - `trees --json` prints a line for each comment, with the recovered parent or doubt and candidates.
@@ -91,9 +102,8 @@ These hold for any comments and nickname rows, once the files have been read, in
 - Reading the export gives one comment for each line that isn't blank, and no two share an id.
 
 Where the proofs stop:
-- If the real parent or its author's nickname is missing from the files, another comment that fits
-  is taken as the parent, with no warning. And `words` may then lack the start of the author's
-  words, which is in `pasted`.
+- If the real parent or its author's nickname is missing from the files, they don't stop another
+  comment from being mistaken for it, as above.
 - Only `--json` is exact. In the outline, a typed `\n` looks like a line break, and a nickname such
   as `丁 → #1` looks like a link.
 - The claims and the code share the table of the two styles' punctuation. That it's what the old
@@ -104,7 +114,6 @@ Where the proofs stop:
 - Decoding JSON and CSV, passing the files to the proved code, refusals and exit codes.
 - The order of the trees and of siblings, and the outline's headings and its wording of a doubt, with
   the candidates in it.
-- Where the quotation is guessed to end when no comment fits.
 - That a candidate is listed only once, and that `compare` lists nothing but the true differences.
 - The text that `compare` prints, and all of the Python.
 

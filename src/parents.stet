@@ -45,9 +45,9 @@ fn choose(archive: Archive, nicknames: Nicknames, reply_at: Size, readings: [Rea
 
   best = best_matches(archive, nicknames, reply_at, readings)
 
-  // In a tie, the shortest quotation takes none of the author's words.
+  // If several comments fit, or none does, the shortest quotation takes none of the author's words.
   first = best.min_by(each => each.reading_at)
-    else return Reply { reading: record.likeliest(readings), parent: :uncertain(:no_match, []) }
+    else return Reply { reading: readings[0], parent: :uncertain(:no_match, []) }
 
   positions = best.map(each => each.at)
   prove every at in positions { at < fits.size and fits[at] == first.fit() }

@@ -76,6 +76,15 @@ test "the parent decides where the author's words begin" {
     == "的」呢"
 }
 
+test "reported speech in a lost parent doesn't swallow the author's words" {
+  reply = said("u2", 3, OldSite.write("甲", `他说："好"。`, `我看"不好" 吧`, each(false, true)))
+  expect recover_last([reply])?.reading.words == `我看"不好" 吧`
+}
+
+test "if nothing fits, the shortest quotation is taken" {
+  expect recover_last([said("u2", 3, "回复 甲：「「「「问」答」吧")])?.reading.words == "答」吧"
+}
+
 // Random texts seldom put an opening and a closing mark close enough, so this tries every mix.
 test "whatever a lost comment ended with, a reply to it keeps all its words" {
   (start, is_mobile) = ("说".repeat(each(0, 20, 28, 30)), each(false, true))

@@ -207,23 +207,3 @@ fn reading_at(style: Style, nickname: Str, rest: Str, length: Int, is_clipped: B
 
   Reading { style, nickname, quotation, is_clipped, words }
 }
-
-// Chooses by punctuation alone, for a reply whose quotation matches no comment. It's the shortest
-// quotation that closes those nested in it, or was clipped before it could.
-pub fn likeliest(readings: [Reading]) -> Reading {
-  require not readings.is_empty()
-  claim readings.has(result)
-
-  readings.first_where(reading => reading.is_clipped or reading.is_balanced()) else readings[0]
-}
-
-fn Reading.is_balanced(self) -> Bool {
-  match @style {
-    :full_width => @quotation.count("「") <= @quotation.count("」")
-    :half_width => {
-      // A straight quote looks the same at both ends, so only a colon shows that it opens.
-      opened = @quotation.count(`:"`)
-      opened <= @quotation.count(`"`) - opened
-    }
-  }
-}

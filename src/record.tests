@@ -39,12 +39,12 @@ test "a nested quotation gives a reading for each closing mark of the outer styl
   expect words_of(`回复 乙：「回复 甲:"问" 答」谢谢`) == ["谢谢"]
 }
 
-test "punctuation alone finds the end of a nested quotation" {
+test "however deeply quotations are nested, the first reading lacks none of the words" {
   is_mobile = each(false, true)
   var record = "问".repeat(each(1, 20, 40))
   for _ in 0..5 {
     record = OldSite.write("甲", record, "所谓「答」", is_mobile)
-    expect likeliest(readings(record)).words == "所谓「答」"
+    expect words_of(record).has("所谓「答」") and words_of(record)[0].ends_with("所谓「答」")
   }
 }
 
@@ -77,13 +77,4 @@ test "the old writer makes the same record from any of its readings" (
     is_mobile = reading.style == :half_width
     expect OldSite.write(reading.nickname, parent, reading.words, is_mobile) == typed
   }
-}
-
-test "reported speech in a lost parent doesn't swallow the author's words" {
-  record = OldSite.write("甲", `他说："好"。`, `我看"不好" 吧`, each(false, true))
-  expect likeliest(readings(record)).words == `我看"不好" 吧`
-}
-
-test "if no quotation's marks balance, the shortest is taken" {
-  expect likeliest(readings("回复 甲：「「「「问」答」吧")).words == "答」吧"
 }
