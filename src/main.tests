@@ -173,6 +173,55 @@ test "a nested quotation's tail is left in the words only if its comment is lost
   })
 }
 
+test "comments are a tie only if they fit by nickname too" with scenarios {
+  reply = "回复 甲：「同意」为什么？"
+  export = [
+    posted(1, "u2", "2015-03-01T10:00:00Z", "同意"),
+    posted(2, "u3", "2015-03-01T10:01:00Z", "同意"),
+    posted(4, "u2", "2015-03-01T10:05:00Z", reply),
+    posted(5, "u2", "2015-03-01T10:00:00Z", "同意", answer: 2),
+    posted(7, "u3", "2015-03-01T10:05:00Z", reply, answer: 2),
+    posted(8, "u1", "2015-03-01T10:00:00Z", "同意", answer: 3),
+    posted(9, "u2", "2015-03-01T10:01:00Z", "同意", answer: 3),
+    posted(10, "u1", "2015-03-01T10:02:00Z", "同意", answer: 3),
+    posted(11, "u3", "2015-03-01T10:05:00Z", reply, answer: 3),
+  ]
+
+  with_export(export, () => {
+    expect run_command("trees comments nicknames").stdout.lines() == [
+      "answer 1",
+      "  #1 乙: 同意",
+      "  #2 丙: 同意",
+      "  #4 乙 → uncertain (#1, #2 fit, but not their authors' nicknames): {reply}",
+      "answer 2",
+      "  #5 乙: 同意",
+      "  #7 丙 → uncertain (#5 fits, but not its author's nickname): {reply}",
+      "answer 3",
+      "  #8 甲: 同意",
+      "  #9 乙: 同意",
+      "  #10 甲: 同意",
+      "  #11 丙 → uncertain (#8, #10 fit equally well): {reply}",
+    ]
+  })
+}
+
+test "candidates with the wrong nickname are all listed, and the shortest is cut" with scenarios {
+  export = [
+    posted(1, "u2", "2015-03-01T10:00:00Z", "好"),
+    posted(2, "u3", "2015-03-01T10:01:00Z", "好」吧"),
+    posted(4, "u2", "2015-03-01T10:05:00Z", "回复 甲：「好」吧」行"),
+  ]
+
+  with_export(export, () => {
+    expect run_command("trees comments nicknames --json").stdout.lines() == [
+      `{"id":1,"answer":1,"author":"u2","kind":"comment","pasted":"","words":"好"}`,
+      `{"id":2,"answer":1,"author":"u3","kind":"comment","pasted":"","words":"好」吧"}`,
+      `{"id":4,"answer":1,"author":"u2","kind":"uncertain","doubt":"wrong_nickname",`
+        + `"candidates":[1,2],"pasted":"回复 甲：「好」","words":"吧」行"}`,
+    ]
+  })
+}
+
 test "compare exits with 1 only if the readers differ" with scenarios {
   (words, exit_code) = each(("答", 0), ("答 ", 1))
   with_records(["问", "回复 甲：「问」{words}"], () => {
