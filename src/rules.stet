@@ -2,7 +2,7 @@
 import ./archive { quotes }
 import ./comments { Comment }
 import ./nicknames { Nicknames }
-import ./parents { Parent, Reply }
+import ./parents { Doubt, Parent, Reply }
 import ./record { Reading }
 
 // Whether `recovered` is all that it should be for the comment at `reply_at`.
@@ -76,11 +76,15 @@ pub spec fn takes_only_fit(
 }
 
 // If two comments fit equally well, and none fits better, the reply is uncertain between them.
+// It's a tie only if they fit by nickname too.
 pub spec fn marks_ties(parent: Parent, fits: [Int]) -> Bool {
   every a in 0..fits.size {
     every b in 0..a {
       if is_best_fit(fits, a) and is_best_fit(fits, b) {
-        parent is :uncertain(:tie, candidates) and candidates.has(a) and candidates.has(b)
+        parent is :uncertain(doubt, candidates)
+          and candidates.has(a)
+          and candidates.has(b)
+          and doubt == if fits[a] == 2 { Doubt.tie } else { Doubt.wrong_nickname }
       }
     }
   }
@@ -99,22 +103,24 @@ pub spec fn gives_true_doubt(
       if is_best_fit(fits, at) { candidates.has(at) }
     })
     and match doubt {
-      :tie => candidates.any(at => at != candidates[0])
-      :wrong_nickname => candidates is [at] and is_only_fit(fits, at, 1)
+      :tie => candidates.any(at => at != candidates[0]) and candidates.all(at => fits[at] == 2)
+      :wrong_nickname => not candidates.is_empty()
+        and candidates.all(at => fits[at] == 1)
+        and (candidates.size == 1 or candidates.any(at => at != candidates[0]))
       :same_time =>
         candidates is [at] and is_only_fit(fits, at, 2) and comments[at].posted == stored.posted
       :no_match => candidates.is_empty()
     }
 }
 
-// The author's words begin just after the quotation of the parent, or of the only candidate. In a
-// tie they lack nothing, whichever candidate was quoted.
+// The author's words begin just after the quotation of the parent, or of the only candidate. With
+// several candidates they lack nothing, whichever was quoted.
 pub spec fn keeps_words(reply: Reply, comments: [Comment], stored: Comment) -> Bool {
   every at, comment in comments {
     if names(reply.parent, at) {
       every reading: Reading {
         if reading.is_reading_of(stored.text) and quotes(reading, comment) {
-          if reply.parent is :uncertain(:tie, _) {
+          if reply.parent is :uncertain(_, candidates) and candidates.size > 1 {
             reply.reading.words.ends_with(reading.words)
           } else {
             reply.reading == reading

@@ -214,11 +214,7 @@ fn Export.expected_parent(self, reply_at: Size) -> Parent? {
   }
 
   if named.size > 1 { return :uncertain(:tie, named) }
-  match quoted.size {
-    0 => :uncertain(:no_match, [])
-    1 => :uncertain(:wrong_nickname, quoted)
-    else => :uncertain(:tie, quoted)
-  }
+  if quoted.is_empty() { :uncertain(:no_match, []) } else { :uncertain(:wrong_nickname, quoted) }
 }
 
 // The position and depth of each post below `parent`, in reading order.
