@@ -16,14 +16,13 @@
 - **Should the first style match in either width?** It does, though the old writer narrows only the
   second. So `好！` and `好!` tie, and a reply to 阿Ｑ's lost `同意` goes to 阿Q's. Exact matching would
   settle both, but would lose parents if a real export has had its widths changed.
-- **Should a tie in which nobody had the nickname have a doubt of its own?** It's a plain `tie`, though
-  the real parent is probably lost. In a crowded thread it lists thousands of candidates.
 - **Should the outline escape a backslash?** It doesn't, so `C:\new` looks as if it had a line break.
   Escaping would make it exact, but would double every backslash that was typed.
 
 ## Rules that must always hold
 1. A reply's parent is always an earlier comment under the same answer.
-2. When two comments fit a quotation equally well, the reply is marked uncertain.
+2. When two comments fit a quotation equally well, the reply is marked uncertain and lists both. Its
+   doubt is `tie` only if they fit by nickname too.
 3. Each author's own words survive character for character.
 4. Nobody is shown answering the wrong comment, so long as the right one is in the export and its
    author's nicknames are in the table.
@@ -40,7 +39,7 @@
 - At the moment of a change, both nicknames count. Two changes at the same moment both count, until
   the next, and the outline shows the one that the table lists first.
 - Times are compared to the microsecond, and a leap second is read as the second that follows it.
-- If tied comments disagree on where the quotation ends, the shortest is taken, so `words` may begin
+- If candidates disagree on where the quotation ends, the shortest is taken, so `words` may begin
   with some of the quotation, but lacks nothing.
 - Trees are ordered by answer, then time, then id. An uncertain reply starts its own tree, and keeps
   its replies.

@@ -41,8 +41,8 @@ With `--json`, each comment is a line whose `kind` is `comment`, `reply` (with a
 
 The exit code is 1 if `compare` finds a difference, and 2 for bad input or lost output.
 
-A million comments take about ten seconds and a gigabyte. Large ties cost more, since each lists
-all its candidates: two people who answer each other 5,000 times make 40 MB of output.
+A million comments take about ten seconds and a gigabyte. An uncertain reply lists all its
+candidates, which can cost more: two people who answer each other 5,000 times make 40 MB of output.
 
 ## Input
 Both files are UTF-8, may be in any order, and give times in RFC 3339. Those in sample/ are made up.
@@ -63,8 +63,9 @@ characters in the nickname and the quotation.
 
 A comment *fits* a reply if it's under the same answer, isn't later, would give that quotation, and
 its author had that nickname at some time between the two. Full-width characters count as the same
-as their narrow forms, in both styles. If no comment fits, those that match all but the nickname are
-the candidates, and several of them are a `tie` too. So a tie needn't include the real parent.
+as their narrow forms, in both styles. A `tie` means that two or more comments fit. If none does,
+those that match all but the nickname are the candidates, and the doubt is `wrong_nickname` however
+many there are. If there are none of those either, it's `no_match`.
 
 ## When the parent is lost
 The input can't show where a lost comment ended. So a `no_match` reply is cut after the shortest
@@ -85,7 +86,8 @@ These hold for any comments and nickname rows, once the files have been read, in
 - A reply's parent is an earlier comment under the same answer. A comment is chosen exactly when it's
   earlier and is the only one that fits.
 - If two comments fit equally well, the reply is uncertain. An uncertain reply's candidates are just
-  the comments that fit best, and its `doubt` is the true one.
+  the comments that fit best, and its `doubt` is the true one, so it's `tie` only if they fit by
+  nickname too.
 - If the comment that someone really answered is in the export, and the table shows that its author
   had the pasted nickname, it's the parent or a candidate. As the parent, it leaves exactly the
   author's words. As a candidate, it leaves words that end with all of theirs.

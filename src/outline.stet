@@ -89,15 +89,16 @@ fn link_and_words(node: Node, comments: [Comment]) -> Text {
     :found(at) => " → #{comments[at].id}: {reply.reading.words}"
     :uncertain(doubt, candidates) => {
       // The quotation stays in, since it's all that shows what this reply was answering.
-      ids = ids_of(candidates, comments).map(id => "#{id}").join(", ")
-      " → uncertain ({explain(doubt, ids)}): {stored}"
+      " → uncertain ({explain(doubt, ids_of(candidates, comments))}): {stored}"
     }
   }
 }
 
-fn explain(doubt: Doubt, ids: Str) -> Text {
+fn explain(doubt: Doubt, candidates: [Int]) -> Text {
+  ids = candidates.map(id => "#{id}").join(", ")
   match doubt {
     :tie => "{ids} fit equally well"
+    :wrong_nickname if candidates.size > 1 => "{ids} fit, but not their authors' nicknames"
     :wrong_nickname => "{ids} fits, but not its author's nickname"
     :same_time => "{ids} fits, but has the same time"
     :no_match => "no comment fits"

@@ -6,8 +6,8 @@ import ./record { Reading }
 import ./rules { fit }
 
 pub type Doubt =
-  | tie             // Several comments fit equally well.
-  | wrong_nickname  // One comment has the quoted text, but its author didn't have the nickname.
+  | tie             // Several comments fit in full.
+  | wrong_nickname  // One or more have the quoted text, but their authors didn't have the nickname.
   | same_time       // One comment fits, but it has the reply's own timestamp.
   | no_match        // No comment has the quoted text, so the parent may have been deleted.
 
@@ -69,7 +69,7 @@ fn choose(archive: Archive, nicknames: Nicknames, reply_at: Size, readings: [Rea
   }
 
   parent: Parent = if positions.any(at => at != first.at) {
-    :uncertain(:tie, positions)
+    :uncertain(if first.has_nickname { :tie } else { :wrong_nickname }, positions)
   } else if not first.has_nickname {
     :uncertain(:wrong_nickname, [first.at])
   } else if archive.comments[first.at].posted == archive.comments[reply_at].posted {
