@@ -1,0 +1,108 @@
+// Times around a leap second, as both files may write them.
+import csv
+import json
+import time
+import ./archive { Archive }
+import ./comments
+import ./nicknames { Nicknames }
+import ./parents
+
+fn line(id: Int, posted: Str, text: Str) -> Text {
+  `{"answer":1,"author":"u1",` + "\"id\":{id},\"posted\":\"{posted}\",\"text\":\"{text}\"}\n"
+}
+
+// The rows around the one for u1 mustn't be mixed up with it. A spreadsheet saves a blank as `,,`.
+fn table_of(since: Str) -> Text {
+  "author,since,nickname\n,,\nu2,2015-06-30T23:59:60Z,乙\n\nu1,{since},甲\nu3,2015-07-01T00:00Z,丙\n"
+}
+
+fn in_export(written: Str) -> Moment { comments.parse(line(1, written, "问"))[0].posted }
+
+// Whether the table reads this time as just that moment.
+fn is_in_table(written: Str, moment: Moment) -> Bool {
+  names = Nicknames.parse(table_of(written))
+  names.was_called("u1", "甲", moment, moment)
+    and not names.was_called("u1", "甲", moment - 1us, moment - 1us)
+}
+
+fn utc(written: Str) -> Moment { time.parse_moment(written) else panic("that's a time") }
+
+// Writes a time in the minute that starts at `minute`, whose `second` may be 60.
+fn spelled(minute: Moment, second: Int, micros: Int, offset: time.Offset) -> Text {
+  local = time.format(minute + 1m * offset).first_bytes(17)
+  sign = if offset < 0 { "-" } else { "+" }
+  zone = "{sign}{(offset.abs() / 60).zero_pad(2)}:{(offset.abs() % 60).zero_pad(2)}"
+  "{local}{second.zero_pad(2)}.{micros.zero_pad(6)}{zone}"
+}
+
+type Year = Int where 1 <= it <= 9998
+type Micros = Int where 0 <= it <= 999_999
+
+test "in both files and at any offset, a leap second is the microsecond before midnight" (
+  year: Year,
+  is_in_june: Bool,
+  micros: Micros,
+  offset: time.Offset,
+) {
+  midnight = utc("{year.zero_pad(4)}-{if is_in_june { "07" } else { "01" }}-01T00:00:00Z")
+  for (written, expected) in [
+    (spelled(midnight - 1m, 59, micros, offset), midnight - 1s + 1us * micros),
+    (spelled(midnight - 1m, 60, micros, offset), midnight - 1us),
+    (spelled(midnight, 0, micros, offset), midnight + 1us * micros),
+  ] {
+    expect in_export(written) == expected
+    expect is_in_table(written, expected)
+  }
+}
+
+test "no reply gets a parent that was posted at its own time or later" {
+  midnight = utc("2017-01-01T00:00:00Z")
+  seconds = [(midnight - 1m, 59), (midnight - 1m, 60), (midnight, 0), (midnight, 1)]
+  in_order = seconds.flat_map(((minute, second)) => {
+    [0, 500_000, 999_999].map(micros => (minute, second, micros)).list()
+  })
+
+  (first, second) = (each(0..in_order.size), each(0..in_order.size))
+  (comment, reply) = (in_order[first], in_order[second])
+  export = line(1, spelled(comment.0, comment.1, comment.2, each(0, 480)), "问")
+    + line(2, spelled(reply.0, reply.1, reply.2, each(0, -210)), "回复 甲：「问」答")
+  names = Nicknames.parse(table_of("2015-01-01T00:00:00Z"))
+  if parents.recover(Archive(comments.parse(export)), names, 1)?.parent == :found(0) {
+    expect first < second
+  }
+}
+
+test "a leap second is found however it's spelled" {
+  (written, expected) = each(
+    ("2015-06-30t23:59:60z", "2015-06-30T23:59:59.999999Z"),
+    ("2015-07-01 05:29:60.9999999999+0530", "2015-06-30T23:59:59.999999Z"),
+    ("2015-07-01T07:59:60+08", "2015-06-30T23:59:59.999999Z"),
+    ("9999-12-31T23:59:60.5Z", "9999-12-31T23:59:59.999999Z"),
+    ("+012015-06-30T23:59:60.5Z", "+012015-06-30T23:59:59.999999Z"),
+    ("0000-01-01T00:59:60.5+01:00", "-000001-12-31T23:59:59.999999Z"),
+  )
+  expect in_export(written) == utc(expected)
+  expect is_in_table(written, utc(expected))
+}
+
+test "JSON's escapes don't hide a leap second" {
+  expect in_export(`2015-06-30T23:59\u003a\u00360Z`) == utc("2015-06-30T23:59:59.999999Z")
+}
+
+test "the table takes more spellings than the export" {
+  (written, expected) = each(
+    ("2015-06-30 23:59:60.5 UTC", "2015-06-30T23:59:59.999999Z"),
+    ("2015-07-01  07:59:60 +0800 CST", "2015-06-30T23:59:59.999999Z"),
+    ("2015-07-01T07:59:60+08:00[Asia/Shanghai]", "2015-06-30T23:59:59.999999Z"),
+    ("2015-07-01T08:00+08:00", "2015-07-01T00:00:00Z"),
+    ("2015-07-01T00:00Z[note=:60]", "2015-07-01T00:00:00Z"),
+  )
+  expect is_in_table(written, utc(expected))
+  expect in_export(written) fails comments.InvalidLine { problem: :malformed(_), .. }
+}
+
+test "a 60th second is refused unless it ends June or December in UTC" {
+  written = each("2015-06-29T23:59:60Z", "2015-06-30T23:59:60+08:00", "2015-06-30T23:59:61Z")
+  expect in_export(written) fails comments.InvalidLine { problem: :malformed(_), .. }
+  expect Nicknames.parse(table_of(written)) fails csv.RecordError { .. }
+}
