@@ -20,7 +20,7 @@
   Escaping would make it exact, but would double every backslash that was typed.
 
 ## Rules that must always hold
-1. A reply's parent is always an earlier comment under the same answer.
+1. A reply's parent is always an earlier comment under the same answer, around a leap second too.
 2. When two comments fit a quotation equally well, the reply is marked uncertain and lists both. Its
    doubt is `tie` only if they fit by nickname too.
 3. Each author's own words survive character for character.
@@ -38,7 +38,6 @@
   breaks a tie.
 - At the moment of a change, both nicknames count. Two changes at the same moment both count, until
   the next, and the outline shows the one that the table lists first.
-- Times are compared to the microsecond, and a leap second is read as the second that follows it.
 - If candidates disagree on where the quotation ends, the shortest is taken, so `words` may begin
   with some of the quotation, but lacks nothing.
 - Trees are ordered by answer, then time, then id. An uncertain reply starts its own tree, and keeps

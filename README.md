@@ -46,6 +46,8 @@ candidates, which can cost more: two people who answer each other 5,000 times ma
 
 ## Input
 Both files are UTF-8, may be in any order, and give times in RFC 3339. Those in sample/ are made up.
+Times are compared to the microsecond. Any time within a leap second is read as the last microsecond
+of the second before it, so two such times are the same time.
 
 - **Comments** are JSON Lines, with `id` and `answer` (numbers), `author` (the account), `posted`
   and `text` (the stored record).
@@ -113,7 +115,8 @@ Where the proofs stop:
 - They don't show that a run finishes, or never panics.
 
 ## What's only tested
-- Decoding JSON and CSV, passing the files to the proved code, refusals and exit codes.
+- Decoding JSON and CSV, finding leap seconds, passing the files to the proved code, refusals and
+  exit codes.
 - The order of the trees and of siblings, and the outline's headings and its wording of a doubt, with
   the candidates in it.
 - That a candidate is listed only once, and that `compare` lists nothing but the true differences.

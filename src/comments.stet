@@ -1,5 +1,6 @@
 // The site's export, which has one comment on each line, in JSON.
 import json { Json }
+import ./leap_seconds
 
 pub data Comment is Json {
   id: Int,
@@ -38,11 +39,7 @@ pub fn parse(export: Str) -> List<Comment> {
     if line.is_blank() { continue }
     line_number = index + 1
 
-    // A plain `decode` would turn half a surrogate pair into U+FFFD, changing an author's words.
-    comment = json.decode_strict<Comment>(line, ignores_unknown_names: true) catch e {
-      fail InvalidLine { line_number, problem: :malformed(e) }
-    }
-
+    comment = decode(line) catch e { fail InvalidLine { line_number, problem: :malformed(e) } }
     if ids.has(comment.id) {
       fail InvalidLine { line_number, problem: :repeated_id(comment.id) }
     }
@@ -52,6 +49,19 @@ pub fn parse(export: Str) -> List<Comment> {
   }
 
   comments
+}
+
+data WrittenTime is Json { posted: Text }
+
+fn decode(line: Str) -> Comment {
+  // A plain `decode` would turn half a surrogate pair into U+FFFD, changing an author's words.
+  var comment = json.decode_strict<Comment>(line, ignores_unknown_names: true)
+  if leap_seconds.could_be_one(comment.posted) {
+    written = json.decode_strict<WrittenTime>(line, ignores_unknown_names: true)
+    comment.posted = leap_seconds.corrected(comment.posted, written.posted)
+  }
+
+  comment
 }
 
 // Whether these are the ids of the comments at some positions, and of no others.

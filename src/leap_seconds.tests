@@ -1,6 +1,5 @@
 // Times around a leap second, as both files may write them.
 import csv
-import json
 import time
 import ./archive { Archive }
 import ./comments
@@ -11,10 +10,7 @@ fn line(id: Int, posted: Str, text: Str) -> Text {
   `{"answer":1,"author":"u1",` + "\"id\":{id},\"posted\":\"{posted}\",\"text\":\"{text}\"}\n"
 }
 
-// The rows around the one for u1 mustn't be mixed up with it. A spreadsheet saves a blank as `,,`.
-fn table_of(since: Str) -> Text {
-  "author,since,nickname\n,,\nu2,2015-06-30T23:59:60Z,乙\n\nu1,{since},甲\nu3,2015-07-01T00:00Z,丙\n"
-}
+fn table_of(since: Str) -> Text { "author,since,nickname\nu1,{since},甲\n" }
 
 fn in_export(written: Str) -> Moment { comments.parse(line(1, written, "问"))[0].posted }
 
@@ -92,7 +88,8 @@ test "JSON's escapes don't hide a leap second" {
 test "the table takes more spellings than the export" {
   (written, expected) = each(
     ("2015-06-30 23:59:60.5 UTC", "2015-06-30T23:59:59.999999Z"),
-    ("2015-07-01  07:59:60 +0800 CST", "2015-06-30T23:59:59.999999Z"),
+    ("2015-06-30  23:59:60Z", "2015-06-30T23:59:59.999999Z"),
+    ("2015-07-01 07:59:60 +0800 CST", "2015-06-30T23:59:59.999999Z"),
     ("2015-07-01T07:59:60+08:00[Asia/Shanghai]", "2015-06-30T23:59:59.999999Z"),
     ("2015-07-01T08:00+08:00", "2015-07-01T00:00:00Z"),
     ("2015-07-01T00:00Z[note=:60]", "2015-07-01T00:00:00Z"),
@@ -105,4 +102,12 @@ test "a 60th second is refused unless it ends June or December in UTC" {
   written = each("2015-06-29T23:59:60Z", "2015-06-30T23:59:60+08:00", "2015-06-30T23:59:61Z")
   expect in_export(written) fails comments.InvalidLine { problem: :malformed(_), .. }
   expect Nicknames.parse(table_of(written)) fails csv.RecordError { .. }
+}
+
+test "only the row with the leap second moves, whatever blank rows there are" {
+  rows = ["u1,2015-07-01T00:00:00Z,甲", "u2,2015-06-30T23:59:60Z,甲", "u3,2015-07-01T00:00:00Z,甲"]
+  blank = each("", "\n", ",,\n", `"","",""` + "\n")
+  names = Nicknames.parse("author,since,nickname\n" + rows.map(row => "{blank}{row}\n").join(""))
+  (author, last) = (each("u1", "u2", "u3"), utc("2015-06-30T23:59:59.999999Z"))
+  expect names.was_called(author, "甲", last, last) == (author == "u2")
 }

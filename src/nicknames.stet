@@ -1,5 +1,6 @@
 // The table of nickname changes.
 import csv
+import ./leap_seconds
 import ./record
 import ./width
 
@@ -40,12 +41,31 @@ pub fn Nicknames.new(changes: [Change]) -> Nicknames {
   Nicknames { rows: proof_only(changes), by_author, holders }
 }
 
+data WrittenTime { since: Text }
+WrittenTime is csv.Csv
+
 pub fn Nicknames.parse(table_text: Str) -> Nicknames {
+  // Each row is kept as it was decoded, unless it's moved to just before the second that it was in.
   claim if succeeds {
-    any csv.decode<Change>(text, _, _) returned rows { text == table_text and result.rows == rows }
+    any csv.decode<Change>(text, _, _) returned rows {
+      text == table_text and result.rows.size == rows.size and every at, row in rows {
+        result.rows[at] == row
+          or result.rows[at] == Change { ..row, since: row.since.round_down(1s) - 1us }
+      }
+    }
   }
 
-  Nicknames(csv.decode<Change>(table_text, ','))
+  changes = csv.decode<Change>(table_text, ',')
+  if not changes.any(change => leap_seconds.could_be_one(change.since)) {
+    return Nicknames(changes)
+  }
+
+  // A blank row such as `,,` is skipped as a Change, but not as a WrittenTime.
+  written = csv.decode<WrittenTime>(table_text, ',').filter(row => not row.since.is_empty())
+  Nicknames(List.filled_by(changes.size, at => Change {
+    ..changes[at],
+    since: leap_seconds.corrected(changes[at].since, written[at].since),
+  }))
 }
 
 // Whether a row is in force at a moment. At the moment of a change, both nicknames are.
