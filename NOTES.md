@@ -35,7 +35,7 @@ None.
 - At the moment of a change, both nicknames count. Two changes at the same moment both count, until
   the next, and the outline shows the one that the table lists first.
 - If candidates disagree on where the quotation ends, the shortest is taken, so `words` may begin
-  with some of the quotation, but lacks nothing.
+  with some of the quotation, but lacks nothing if one of them is the real parent.
 - Trees are ordered by answer, then time, then id. An uncertain reply starts its own tree, and keeps
   its replies.
 - The outline shows an author's latest nickname, or their account if the table has none. It spells

@@ -71,7 +71,7 @@ many there are. If there are none of those either, it's `no_match`.
 
 ## When the parent is lost
 The input can't show where a lost comment ended. So a `no_match` reply is cut after the shortest
-quotation that the old writer could have pasted, by `trees` and `compare` alike. There are two limits:
+quotation that the old writer could have pasted, in both commands. That has two limits:
 
 - Its `words` lack nothing, but may begin with the tail of a nested quotation.
   `回复 乙：「回复 甲：「同意」为什么？」不为什么` gives `为什么？」不为什么`.
@@ -106,8 +106,8 @@ These hold for any comments and nickname rows, once the files have been read, in
 - Reading the export gives one comment for each line that isn't blank, and no two share an id.
 
 Where the proofs stop:
-- If the real parent or its author's nickname is missing from the files, they don't stop another
-  comment from being mistaken for it, as above.
+- If the real parent or its author's nickname is missing from the files, another comment can be
+  mistaken for it and decide the cut, as above.
 - Only `--json` is exact. In the outline, a typed `\n` looks like a line break, and a nickname such
   as `丁 → #1` looks like a link.
 - The claims and the code share the table of the two styles' punctuation. That it's what the old
