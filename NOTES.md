@@ -4,15 +4,21 @@
 None.
 
 ## Rules that must always hold
-1. A reply's parent is always an earlier comment under the same answer, around a leap second too.
+1. A reply's parent is always an earlier comment under the same answer, around a leap second too,
+   and whatever the decisions file says.
 2. When two comments fit a quotation equally well, the reply is marked uncertain and lists both. Its
-   doubt is `tie` only if they fit by nickname too.
-3. Each author's own words survive character for character. In a `no_match` reply, `words` ends with
-   all that the author wrote, whatever the lost comment said.
-4. Nobody is shown answering the wrong comment, so long as the right one is in the export and its
-   author's nicknames are in the table.
-5. Every comment appears in the trees exactly once.
+   doubt is `tie` only if they fit by nickname too. A decision never passes for a finding: the reply
+   is marked as decided, and keeps that doubt and those candidates.
+3. Each author's own words survive character for character: `pasted` plus `words` is the record,
+   whatever the decisions file says. In a `no_match` reply, or one decided as `lost`, `words` ends
+   with all that the author wrote, whatever the lost comment said.
+4. Nobody is shown answering the wrong comment, so long as the right one is in the export, its
+   author's nicknames are in the table, and no decision says otherwise.
+5. Every comment appears in the trees exactly once, whatever the decisions file says.
 6. The comparison reports every field on which the old reader and the new one differ.
+7. A decision changes only its own reply. Every other comment keeps its kind, parent, doubt,
+   candidates and words.
+8. Giving the worksheet back unedited yields the same trees as the decisions that it was made with.
 
 ## Other rules
 - The old Python module defines the format, including the length of a quotation.
@@ -36,8 +42,8 @@ None.
   the next, and the outline shows the one that the table lists first.
 - If candidates disagree on where the quotation ends, the shortest is taken, so `words` may begin
   with some of the quotation, but lacks nothing if one of them is the real parent.
-- Trees are ordered by answer, then time, then id. An uncertain reply starts its own tree, and keeps
-  its replies.
+- Trees are ordered by answer, then time, then id. An uncertain reply, or one decided as `lost`,
+  starts its own tree, and keeps its replies.
 - The outline shows an author's latest nickname, or their account if the table has none. It spells
   control characters as `\n` or `\u001b`, and stops indenting at 20 levels.
 - The outline doesn't escape a backslash, so `C:\new` looks as if it had a line break.
@@ -46,3 +52,11 @@ None.
   in UTC.
 - A damaged line, a repeated id or text that isn't Unicode fails the run before anything is printed.
   Unknown fields and columns are ignored.
+- In the decisions file, an id is written just as the program prints it, and `lost` is in lower case.
+  So `07`, `+7`, `7.0`, `#7`, `Lost` and a cell with a space in it are refused.
+- A row with an empty `parent` is ignored whatever its `reply` holds, and doesn't count as deciding it.
+- A decisions file is damaged if it isn't valid CSV, if its header hasn't exactly one `reply` and one
+  `parent`, or if a row has more or fewer cells than the header. Other columns may share a name.
+- Only the first fault in the decisions file is reported.
+- The worksheet's "last three candidates" are the last in its `candidates` cell, so those with the
+  highest ids.
