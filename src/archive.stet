@@ -23,6 +23,12 @@ fn excerpt_in(reading: Reading, answer: Int) -> Excerpt {
   Excerpt { answer, narrowed: width.narrow(reading.quotation), is_clipped: reading.is_clipped }
 }
 
+pub fn is_quoted_by(comment: Comment, reading: Reading) -> Bool {
+  claim result == quotes(reading, comment)
+
+  excerpt_of(comment) == excerpt_in(reading, comment.answer)
+}
+
 pub type Archive {
   pub readonly comments: List<Comment>,
   by_excerpt: Map<Excerpt, List<Size>>,

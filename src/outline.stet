@@ -27,6 +27,13 @@ spec fn shows_link_and_words(shown: [u8], node: Node, comments: [Comment]) -> Bo
     :found(at) => at < comments.size
       and shown == " → #" + signed_decimal(comments[at].id) + ": " + reply.reading.words
     :uncertain(_, _) => any why: Text { shown == " → uncertain (" + why + "): " + stored.text }
+    :decided(:answered(at), _, _) => at < comments.size and any why: Text {
+      link = " → #" + signed_decimal(comments[at].id)
+      shown == link + " (decided; " + why + "): " + reply.reading.words
+    }
+    :decided(:lost, _, _) => any why: Text {
+      shown == " → lost (decided; " + why + "): " + stored.text
+    }
   }
 }
 
@@ -91,12 +98,20 @@ fn link_and_words(node: Node, comments: [Comment]) -> Text {
       // The quotation stays in, since it's all that shows what this reply was answering.
       " → uncertain ({explain(doubt, ids_of(candidates, comments))}): {stored}"
     }
+    :decided(decision, doubt, candidates) => {
+      why = explain(doubt, ids_of(candidates, comments))
+      match decision {
+        :answered(at) => " → #{comments[at].id} (decided; {why}): {reply.reading.words}"
+        :lost => " → lost (decided; {why}): {stored}"
+      }
+    }
   }
 }
 
-fn explain(doubt: Doubt, candidates: [Int]) -> Text {
+fn explain(doubt: Doubt?, candidates: [Int]) -> Text {
   ids = candidates.map(id => "#{id}").join(", ")
-  match doubt {
+  reason = doubt else return "{ids} fits"
+  match reason {
     :tie => "{ids} fit equally well"
     :wrong_nickname if candidates.size > 1 => "{ids} fit, but not their authors' nicknames"
     :wrong_nickname => "{ids} fits, but not its author's nickname"

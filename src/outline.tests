@@ -34,3 +34,28 @@ test "candidates are listed by id, whatever order the export has them in" {
   expect render(trees.rebuild(Archive(thread), names), thread, names).lines()[3]
     == "  #11 甲 → uncertain (#9, #10 fit equally well): 回复 甲：「问」答"
 }
+
+test "a decided reply is marked, and takes its branch with it" {
+  records = [
+    "问",
+    "别的",
+    "回复 甲：「问」答",
+    "回复 甲：「回复 甲：「问」答」好",
+    "回复 甲：「别的」嗯",
+    "回复 甲：「问」再答",
+  ]
+  thread =
+    List.filled_by(records.size, at => Comment { ..said(at + 1, records[at]), posted: minute(at) })
+
+  names = Nicknames.parse(nicknames_table)
+  nodes = trees.rebuild(Archive(thread), names, Map.of_pairs([(2, :answered(1)), (5, :lost)]))
+  expect render(nodes, thread, names).lines() == [
+    "answer 1",
+    "  #1 甲: 问",
+    "  #2 甲: 别的",
+    "    #3 甲 → #2 (decided; #1 fits): 答",
+    "      #4 甲 → #3: 好",
+    "    #5 甲 → #2: 嗯",
+    "  #6 甲 → lost (decided; #1 fits): 回复 甲：「问」再答",
+  ]
+}

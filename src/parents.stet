@@ -1,5 +1,5 @@
 // Finds what a reply was answering.
-import ./archive { Archive, quotes }
+import ./archive { Archive, is_quoted_by, quotes }
 import ./comments { Comment }
 import ./nicknames { Nicknames }
 import ./record { Reading }
@@ -11,8 +11,23 @@ pub type Doubt =
   | same_time       // One comment fits, but it has the reply's own timestamp.
   | no_match        // No comment has the quoted text, so the parent may have been deleted.
 
-// Comments are given by their positions in the archive.
-pub type Parent = found(at: Size) | uncertain(doubt: Doubt, candidates: List<Size>)
+// What an archivist says that a reply answered.
+pub type Decision = answered(at: Size) | lost
+
+// Comments are given by their positions in the archive. A decided reply keeps the doubt and the
+// candidates that it had. If its parent had been found, that's the one candidate, with no doubt.
+pub type Parent =
+  | found(at: Size)
+  | uncertain(doubt: Doubt, candidates: List<Size>)
+  | decided(decision: Decision, doubt: Doubt?, candidates: List<Size>)
+
+pub fn Parent.doubt_and_candidates(self) -> (Doubt?, List<Size>) {
+  match self {
+    :found(at) => (none, [at])
+    :uncertain(doubt, candidates) => (doubt, candidates)
+    :decided(_, doubt, candidates) => (doubt, candidates)
+  }
+}
 
 pub data Reply { reading: Reading, parent: Parent }
 
@@ -34,7 +49,7 @@ fn choose(archive: Archive, nicknames: Nicknames, reply_at: Size, readings: [Rea
   spec stored = archive.comments[reply_at]
   spec fits = rules.fits_for(archive.comments, nicknames, reply_at)
   proved require record.are_all_readings(readings, stored.text)
-  claim readings.has(result.reading)
+  claim readings.has(result.reading) and result.parent is not :decided(_, _, _)
   claim rules.is_faithful(result, archive.comments, stored)
   claim rules.takes_only_fit(result.parent, fits, archive.comments, stored)
   claim rules.marks_ties(result.parent, fits)
@@ -79,6 +94,24 @@ fn choose(archive: Archive, nicknames: Nicknames, reply_at: Size, readings: [Rea
   }
 
   Reply { reading: readings[first.reading_at], parent }
+}
+
+// Settles a reply that was recovered from `stored`.
+pub fn decide(recovered: Reply, decision: Decision, comments: [Comment], stored: Comment) -> Reply {
+  proved require recovered.reading.is_reading_of(stored.text)
+  proved require rules.is_possible(decision, comments, stored)
+  claim rules.is_faithful(result, comments, stored)
+  claim rules.is_decided(result, recovered.parent, decision, comments, stored)
+
+  readings = record.readings(stored.text)
+  quoted = match decision {
+    :answered(at) => readings.find_where(reading => is_quoted_by(comments[at], reading))
+    :lost => none
+  }
+
+  // With no quoted comment to go by, the shortest quotation takes none of the author's words.
+  (doubt, candidates) = recovered.parent.doubt_and_candidates()
+  Reply { reading: readings[quoted else 0], parent: :decided(decision, doubt, candidates) }
 }
 
 // Only one of a record's readings can quote a given comment.

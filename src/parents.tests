@@ -114,3 +114,34 @@ test "a mobile quotation can't run on into the author's full-width words" {
   expect parent_of_last([said("u1", 1, `他说："好`), said("u1", 2, `他说："好" 不对，"好`), reply])
     == :found(0)
 }
+
+fn decide_last(thread: List<Comment>, decision: Decision) -> Reply {
+  recovered = recover_last(thread) else panic("the last comment is a reply")
+  decide(recovered, decision, thread, thread[thread.size - 1])
+}
+
+test "a decided reply still says what was found" {
+  decision: Decision = each(:answered(0), :lost)
+  expect decide_last([said("u1", 1, "同意"), said("u1", 2, "同意"), reply_at(3)], decision).parent
+    == :decided(decision, :tie, [0, 1])
+  expect decide_last([said("u1", 1, "改了"), said("u1", 2, "同意"), reply_at(3)], decision).parent
+    == :decided(decision, none, [1])
+}
+
+test "a decided parent decides the cut, whatever its author's nickname or its width" {
+  thread = [said("u1", 1, "好"), said("u2", 2, "好」的！"), said("u2", 3, "回复 甲：「好」的!」呢")]
+  expect decide_last(thread, :answered(0)).reading.words == "的!」呢"
+  expect decide_last(thread, :answered(1)).reading.words == "呢"
+}
+
+test "a decided parent's quotation has an ellipsis only if it's longer than 30 characters" {
+  start = "好」".repeat(15)
+  reply = said("u2", 3, "回复 甲：「{start}……」呢")
+  expect decide_last([said("u2", 1, start + "!"), reply], :answered(0)).reading.words == "呢"
+  expect decide_last([said("u2", 1, start), reply], :answered(0)).reading.quotation == "好"
+}
+
+test "if the decided parent is lost or was edited, the shortest quotation is taken" {
+  thread = [said("u1", 1, "改了"), said("u1", 2, "好」的"), said("u2", 3, "回复 甲：「好」的」呢")]
+  expect decide_last(thread, each(:answered(0), :lost)).reading.words == "的」呢"
+}

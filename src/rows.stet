@@ -5,7 +5,7 @@ import ./parents { Doubt }
 import ./text_lines
 import ./trees { Node }
 
-pub type Kind = comment | reply | uncertain
+pub type Kind = comment | reply | uncertain | decided
 
 // Comments are given by their ids.
 pub data Row is Json {
@@ -36,6 +36,14 @@ spec fn Row.describes(self, node: Node, comments: [Comment]) -> Bool {
         and @candidates is none
       some(:uncertain(doubt, positions)) => @kind == :uncertain
         and @parent is none
+        and @doubt == doubt
+        and @candidates is some(ids)
+        and are_ids_of(ids, positions, comments)
+      some(:decided(decision, doubt, positions)) => @kind == :decided
+        and match decision {
+          :answered(at) => at < comments.size and @parent == comments[at].id
+          :lost => @parent is none
+        }
         and @doubt == doubt
         and @candidates is some(ids)
         and are_ids_of(ids, positions, comments)
@@ -91,6 +99,13 @@ fn row_of(node: Node, comments: [Comment]) -> Row {
     :uncertain(doubt, positions) => Row {
       ..row,
       kind: :uncertain,
+      doubt,
+      candidates: ids_of(positions, comments),
+    }
+    :decided(decision, doubt, positions) => Row {
+      ..row,
+      kind: :decided,
+      parent: if decision is :answered(at) { comments[at].id } else { none },
       doubt,
       candidates: ids_of(positions, comments),
     }

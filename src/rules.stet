@@ -2,10 +2,10 @@
 import ./archive { quotes }
 import ./comments { Comment }
 import ./nicknames { Nicknames }
-import ./parents { Doubt, Parent, Reply }
+import ./parents { Decision, Doubt, Parent, Reply }
 import ./record { Reading }
 
-// Whether `recovered` is all that it should be for the comment at `reply_at`.
+// Whether `recovered` is all that it should be for the comment at `reply_at`, with no decision.
 pub spec fn is_recovered(
   recovered: Reply?,
   comments: [Comment],
@@ -17,6 +17,7 @@ pub spec fn is_recovered(
   reply = recovered else return every reading: Reading { not reading.is_reading_of(stored.text) }
   fits = fits_for(comments, nicknames, reply_at)
   reply.reading.is_reading_of(stored.text)
+    and reply.parent is not :decided(_, _, _)
     and is_faithful(reply, comments, stored)
     and takes_only_fit(reply.parent, fits, comments, stored)
     and marks_ties(reply.parent, fits)
@@ -54,12 +55,72 @@ pub spec fn fits_for(comments: [Comment], nicknames: Nicknames, reply_at: Int) -
 // No character of the record is lost or changed, and a parent is an earlier comment under the same
 // answer.
 pub spec fn is_faithful(reply: Reply, comments: [Comment], stored: Comment) -> Bool {
-  reply.reading.spells(stored.text)
-    and if reply.parent is :found(at) {
-      at < comments.size
-        and comments[at].answer == stored.answer
-        and comments[at].posted < stored.posted
+  reply.reading.spells(stored.text) and match reply.parent {
+    :found(at) => could_be_parent(at, comments, stored)
+    :uncertain(_, _) => true
+    :decided(decision, _, _) => is_possible(decision, comments, stored)
+  }
+}
+
+spec fn could_be_parent(at: Size, comments: [Comment], stored: Comment) -> Bool {
+  at < comments.size
+    and comments[at].answer == stored.answer
+    and comments[at].posted < stored.posted
+}
+
+pub spec fn is_possible(decision: Decision, comments: [Comment], stored: Comment) -> Bool {
+  if decision is :answered(at) { could_be_parent(at, comments, stored) }
+}
+
+// Whether each decision is about a reply, by its position, and could be true of it.
+pub spec fn are_possible(decisions: Map<Size, Decision>, comments: [Comment]) -> Bool {
+  every at, decision in decisions {
+    at < comments.size and is_reply(comments[at]) and is_possible(decision, comments, comments[at])
+  }
+}
+
+pub spec fn is_reply(stored: Comment) -> Bool {
+  any reading: Reading { reading.is_reading_of(stored.text) }
+}
+
+// A decision never passes for a finding: the reply is marked as decided, and still says what was
+// found without it.
+pub spec fn is_decided(
+  reply: Reply,
+  finding: Parent,
+  decision: Decision,
+  comments: [Comment],
+  stored: Comment,
+) -> Bool {
+  :decided(shown, doubt, candidates) = reply.parent else return false
+  shown == decision
+    and (if finding is :found(at) { doubt is none and candidates == [at] })
+    and (if finding is :uncertain(reason, fitting) { doubt == reason and candidates == fitting })
+    and reply.reading.is_reading_of(stored.text)
+    and cuts_as_decided(reply.reading, decision, comments, stored)
+}
+
+// The cut is after the decided parent's quotation, whatever the nickname. If the record has no such
+// quotation, the words end with all that the author wrote, however the site came to write it.
+spec fn cuts_as_decided(
+  cut: Reading,
+  decision: Decision,
+  comments: [Comment],
+  stored: Comment,
+) -> Bool {
+  every written: Reading {
+    if written.is_reading_of(stored.text) {
+      if quotes_decided(written, decision, comments) {
+        cut == written
+      } else {
+        quotes_decided(cut, decision, comments) or cut.words.ends_with(written.words)
+      }
     }
+  }
+}
+
+spec fn quotes_decided(reading: Reading, decision: Decision, comments: [Comment]) -> Bool {
+  decision is :answered(at) and at < comments.size and quotes(reading, comments[at])
 }
 
 // A comment is the parent exactly when it's earlier, and it alone fits in full.
@@ -151,7 +212,7 @@ pub spec fn keeps_words_if_nothing_fits(reply: Reply, stored: Comment) -> Bool {
 spec fn names(parent: Parent, at: Int) -> Bool {
   match parent {
     :found(found) => found == at
-    :uncertain(_, candidates) => candidates.has(at)
+    :uncertain(_, candidates) | :decided(_, _, candidates) => candidates.has(at)
   }
 }
 
@@ -190,6 +251,7 @@ pub proof fn nobody_is_misplaced(
   claim recovered is some(reply) and match reply.parent {
     :found(found) => found == at and reply.reading.words == written.words
     :uncertain(_, candidates) => candidates.has(at) and reply.reading.words.ends_with(written.words)
+    :decided(_, _, _) => false
   }
 
   unfold is_recovered(recovered, comments, nicknames, reply_at)

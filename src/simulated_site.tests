@@ -252,6 +252,7 @@ fn Export.check(self) -> List<Doubt> {
         expect expected[node.at] == :uncertain(doubt, suspects)
         doubts.push(doubt)
       }
+      :decided(_, _, _) => panic("nothing was decided")
     }
 
     // The rest is judged by what really happened, and not by what the files show.

@@ -2,7 +2,7 @@
 import ./archive { Archive }
 import ./comments { Comment }
 import ./nicknames { Nicknames }
-import ./parents { Reply }
+import ./parents { Decision, Reply }
 import ./rules
 import ./walk { Place, hangs_from }
 
@@ -19,11 +19,27 @@ spec fn places_of(nodes: [Node]) -> [Place] {
 }
 
 // Returns the trees in reading order: answer by answer, with each comment followed by its replies,
-// oldest first. An uncertain reply starts a tree of its own.
-pub fn rebuild(archive: Archive, nicknames: Nicknames) -> List<Node> {
+// oldest first. A reply that's uncertain, or decided as lost, starts a tree of its own.
+pub fn rebuild(
+  archive: Archive,
+  nicknames: Nicknames,
+  decisions: Map<Size, Decision> = Map(),
+) -> List<Node> {
+  proved require rules.are_possible(decisions, archive.comments)
   claim every node in result { node.is_faithful(archive.comments) }
   claim every node in result {
-    rules.is_recovered(node.reply, archive.comments, nicknames, node.at)
+    decisions.has(node.at) or rules.is_recovered(node.reply, archive.comments, nicknames, node.at)
+  }
+
+  // A decision changes its own reply, and no other.
+  claim every node in result {
+    is_settled(
+      node.reply,
+      parents.recover(archive, nicknames, node.at),
+      decisions.get(node.at),
+      archive.comments,
+      archive.comments[node.at],
+    )
   }
 
   // Every comment appears exactly once.
@@ -36,7 +52,7 @@ pub fn rebuild(archive: Archive, nicknames: Nicknames) -> List<Node> {
   }
 
   comments = archive.comments
-  var replies = List.filled_by(comments.size, at => parents.recover(archive, nicknames, at))
+  var replies = List.filled_by(comments.size, at => settle(archive, nicknames, decisions, at))
   var order: List<Size> = List.filled_by(comments.size, at => at)
   order.sort_by(at => (comments[at].answer, comments[at].posted, comments[at].id))
 
@@ -67,10 +83,42 @@ pub fn rebuild(archive: Archive, nicknames: Nicknames) -> List<Node> {
   nodes
 }
 
-fn sure_parent(reply: Reply?) -> Size? {
-  claim every at: Size { (result == at) == (reply?.parent == :found(at)) }
+// Whether `settled` is what was recovered, changed only as a decision about it should change it.
+spec fn is_settled(
+  settled: Reply?,
+  recovered: Reply?,
+  decision: Decision?,
+  comments: [Comment],
+  stored: Comment,
+) -> Bool {
+  made = decision else return settled == recovered
+  settled is some(reply)
+    and recovered is some(finding)
+    and rules.is_decided(reply, finding.parent, made, comments, stored)
+}
 
-  if reply?.parent is some(:found(at)) { at } else { none }
+fn settle(
+  archive: Archive,
+  nicknames: Nicknames,
+  decisions: Map<Size, Decision>,
+  at: Size,
+) -> Reply? {
+  proved require rules.are_possible(decisions, archive.comments)
+
+  recovered = try parents.recover(archive, nicknames, at)
+  decision = decisions.get(at) else return recovered
+  parents.decide(recovered, decision, archive.comments, archive.comments[at])
+}
+
+// The comment that a reply goes under, whether it was found or decided.
+fn sure_parent(reply: Reply?) -> Size? {
+  claim every at: Size {
+    (result == at)
+      == (reply?.parent == :found(at)
+        or reply?.parent is some(:decided(decision, _, _)) and decision == :answered(at))
+  }
+
+  if reply?.parent is some(:found(at) | :decided(:answered(at), _, _)) { at } else { none }
 }
 
 // Parents are earlier, so there's no cycle for the walk to miss.
