@@ -57,6 +57,6 @@ None.
 - A row with an empty `parent` is ignored whatever its `reply` holds, and doesn't count as deciding it.
 - A decisions file is damaged if it isn't valid CSV, if its header hasn't exactly one `reply` and one
   `parent`, or if a row has more or fewer cells than the header. Other columns may share a name.
-- Only the first fault in the decisions file is reported.
+- One fault in the decisions file is reported: the first damage, or else the first row that's refused.
 - The worksheet's "last three candidates" are the last in its `candidates` cell, so those with the
   highest ids.

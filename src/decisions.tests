@@ -1,0 +1,77 @@
+import ./made_up { minute }
+
+fn said(id: Int, at: Int, text: Str, answer: Int = 1) -> Comment {
+  Comment { id, answer, author: "u1", posted: minute(at), text }
+}
+
+// Neither the ids nor the positions are in order of time.
+fn read(file: Str) -> Map<Size, Decision> {
+  parse(file, [
+    said(4, 2, "回复 甲：「问」答"),
+    said(9, 1, "问"),
+    said(-2, 3, "回复 甲：「问」再答"),
+    said(3, 2, "同时"),
+    said(5, 1, "问", answer: 2),
+  ])
+}
+
+fn refusal(file: Str) -> Text {
+  _ = read(file) catch e { return "{e}" }
+  "accepted"
+}
+
+test "a row decides its reply" {
+  expect read("reply,parent\n4,9\n-2,lost") == Map.of_pairs([(0, :answered(1)), (2, :lost)])
+  expect read("reply,parent\n-2,4\n") == Map.of_pairs([(2, :answered(0))])
+  expect read("reply,parent\n").is_empty()
+}
+
+test "a byte order mark, CRLF, blank lines, quotes and other columns make no difference" {
+  expect read("\u{feff}\"parent\",note,note,,reply\r\n\r\n\"9\",\"a,\r\nb\",,,4\r\n")
+    == read("reply,parent\n4,9\n")
+}
+
+test "a row with no parent is ignored, whatever its reply is" {
+  ignored = each("4", "9", "99", "以后再看", "")
+  expect read("reply,parent\n{ignored},\n4,9\n{ignored},\n") == read("reply,parent\n4,9\n")
+}
+
+test "an id has one spelling" {
+  form = each("0N", "+N", " N", "N ", "N.0", "#N", "N N", "Ne0", "N0000000000000000000")
+  (reply, parent) = (form.replace("N", "4"), form.replace("N", "9"))
+  expect read("reply,parent\n{reply},9") fails InvalidRow { problem: :bad_reply(_), .. }
+  expect read("reply,parent\n4,{parent}") fails InvalidRow { problem: :bad_parent(_), .. }
+}
+
+test "a row that can't be true is refused, with what's wrong" {
+  (row, reason) = each(
+    (",9", `the reply has to be an id, not ""`),
+    ("lost,9", "the reply has to be an id, not lost"),
+    ("4,Lost", "the parent has to be an id, lost or empty, not Lost"),
+    ("4, ", `the parent has to be an id, lost or empty, not " "`),
+    ("99,lost", "there's no comment 99 in the export"),
+    ("4,99", "there's no comment 99 in the export"),
+    ("3,9", "comment 3 isn't a reply"),
+    ("3,lost", "comment 3 isn't a reply"),
+    ("-2,lost", "an earlier row already decided reply -2"),
+    ("-2,9", "an earlier row already decided reply -2"),
+    ("4,5", "comment 5 isn't under the same answer as reply 4"),
+    ("4,-2", "comment -2 isn't earlier than reply 4"),
+    ("4,3", "comment 3 isn't earlier than reply 4"),
+    ("4,4", "comment 4 isn't earlier than reply 4"),
+  )
+  expect refusal("reply,parent\n-2,lost\n{row}\n") == "line 3: {reason}"
+}
+
+test "a refusal names the line on which its row begins" {
+  row = each("\"a\nb\",4,3", "\"a\nb\",4", "\"a\nb\",4,9,", "\"a\nb\"c,4,9", "\"a\nb,4,9")
+  file = "note,reply,parent\n\n\"a\nb\",-2,lost\n\n{row}\n"
+  expect read(file.replace("\n", each("\n", "\r\n"))) fails InvalidRow { line_number: 6, .. }
+}
+
+test "the header needs each of the two columns once" {
+  expect refusal("") == "line 1: there's no column reply"
+  expect refusal("4,9\n") == "line 1: there's no column reply"
+  expect refusal("\nreply,Parent\n") == "line 2: there's no column parent"
+  expect refusal("parent,reply,parent\n") == "line 1: there's more than one column parent"
+}
