@@ -5,9 +5,12 @@ import system
 import ./archive { Archive }
 import ./comments
 import ./comparison
+import ./decisions
 import ./nicknames { Nicknames }
 import ./outline
+import ./parents { Decision }
 import ./rows
+import ./rules
 import ./trees
 
 // Finds what each quoted reply was answering.
@@ -16,7 +19,8 @@ type Command =
   | compare(comments: cli.File, nicknames: cli.File)             // compare with the old reader
 
 data TreeOptions {
-  json: Bool,  // print a line of JSON for each comment
+  json: Bool,            // print a line of JSON for each comment
+  decisions: cli.File?,  // settle replies as this CSV file says
 }
 
 Command is cli.Cli
@@ -43,6 +47,14 @@ fn read_nicknames(file: cli.File) -> Nicknames {
   }
 }
 
+fn read_decisions(given: cli.File?, archive: Archive) -> Map<Size, Decision> {
+  claim if succeeds { rules.are_possible(result, archive.comments) }
+
+  file = given else return Map()
+  text = read_text(file)
+  decisions.parse(text, archive.comments) catch e { fail Failure { message: "{file}: {e}" } }
+}
+
 fn print(output: Str) {
   claim if succeeds { io.printed() == output.bytes }
 
@@ -51,9 +63,16 @@ fn print(output: Str) {
   }
 }
 
-fn print_trees(archive: Archive, nicknames: Nicknames, options: TreeOptions) -> u8 {
+fn print_trees(
+  archive: Archive,
+  nicknames: Nicknames,
+  decided: Map<Size, Decision>,
+  options: TreeOptions,
+) -> u8 {
+  proved require rules.are_possible(decided, archive.comments)
+
   // What's printed is the text that the renderers' claims are about, and nothing else.
-  spec rebuilt = trees.rebuild(archive, nicknames)
+  spec rebuilt = trees.rebuild(archive, nicknames, decided)
   claim if succeeds and options.json {
     io.printed() == rows.render(rebuilt, archive.comments).bytes
   }
@@ -62,7 +81,7 @@ fn print_trees(archive: Archive, nicknames: Nicknames, options: TreeOptions) -> 
     io.printed() == outline.render(rebuilt, archive.comments, nicknames).bytes
   }
 
-  nodes = trees.rebuild(archive, nicknames)
+  nodes = trees.rebuild(archive, nicknames, decided)
   if options.json {
     print(rows.render(nodes, archive.comments))
   } else {
@@ -80,8 +99,11 @@ fn print_comparison(archive: Archive, nicknames: Nicknames) -> u8 {
 
 fn run(command: Command) -> u8 {
   match command {
-    :trees(export, table, options) =>
-      print_trees(read_archive(export), read_nicknames(table), options)
+    :trees(export, table, options) => {
+      archive = read_archive(export)
+      nicknames = read_nicknames(table)
+      print_trees(archive, nicknames, read_decisions(options.decisions, archive), options)
+    }
     :compare(export, table) => print_comparison(read_archive(export), read_nicknames(table))
   }
 }

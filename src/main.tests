@@ -304,3 +304,159 @@ test "a repeated id is refused by both commands, and nothing is printed" with sc
 test "a missing operand is refused" with scenarios {
   with_sample(() => { expect run_command("trees comments").exit_code == 2 })
 }
+
+// Each record is posted by its author under its answer, at that minute. Their ids start at 1.
+fn with_thread(posts: [(Int, Str, Int, Str)], scene: fn()) {
+  var export = List<Text>()
+  for at, (answer, author, minutes, text) in posts {
+    export.push(posted(at + 1, author, "2015-06-01T10:{minutes.zero_pad(2)}:00Z", text, answer))
+  }
+
+  with_sample(() => {
+    write_file("comments", export.join("\n"))
+    write_file("nicknames", three_authors.replace("u1", "a").replace("u2", "b").replace("u3", "c"))
+    scene()
+  })
+}
+
+fn run_deciding(command: Str, file: Str) -> CommandResult {
+  write_file("decisions", file)
+  run_command("{command} comments nicknames --decisions decisions")
+}
+
+fn printed(lines: [Text]) -> CommandResult { CommandResult { stdout: lines.join("\n") + "\n" } }
+
+fn with_three_ties(scene: fn()) {
+  with_thread(
+    [
+      (1, "a", 0, "同意"),
+      (1, "b", 1, "回复 甲：「同意」哪一点？"),
+      (1, "a", 2, "同意"),
+      (1, "b", 3, "回复 甲：「同意」怎么又说一遍？"),
+      (1, "a", 4, "回复 乙：「回复 甲：「同意」怎么又说一遍？」手滑了"),
+      (1, "c", 5, `回复 甲:"同意" 我也是`),
+      (1, "c", 6, "回复 甲：「同意」好"),
+    ],
+    scene,
+  )
+}
+
+fn with_three_doubts(scene: fn()) {
+  with_thread(
+    [
+      (2, "a", 0, "顶"),
+      (2, "a", 1, "顶"),
+      (2, "a", 2, "顶"),
+      (2, "a", 3, "顶"),
+      (2, "b", 4, "回复 甲：「顶」别刷了\n好吗"),
+      (1, "a", 5, "好！"),
+      (1, "b", 5, `回复 甲:"好!" 1,2,3`),
+      (1, "c", 6, "回复 甲：「好！」嗯"),
+      (1, "c", 7, "回复 乙：「删了」别删"),
+    ],
+    scene,
+  )
+}
+
+test "decided replies go under their parent in the usual order, with their branches"
+    with scenarios {
+  with_three_ties(() => {
+    expect run_deciding("trees", "reply,parent\n6,3\n7,\n4,3\n") == printed([
+      "answer 1",
+      "  #1 甲: 同意",
+      "    #2 乙 → #1: 哪一点？",
+      "  #3 甲: 同意",
+      "    #4 乙 → #3 (decided; #1, #3 fit equally well): 怎么又说一遍？",
+      "      #5 甲 → #4: 手滑了",
+      "    #6 丙 → #3 (decided; #1, #3 fit equally well): 我也是",
+      "  #7 丙 → uncertain (#1, #3 fit equally well): 回复 甲：「同意」好",
+    ])
+  })
+}
+
+test "a decision moves its own reply's cut, and not that of one just like it" with scenarios {
+  reply = "回复 甲：「好」啊」真的"
+  with_thread(
+    [(1, "a", 0, "好"), (1, "a", 1, "好」啊"), (1, "b", 2, reply), (1, "c", 3, reply)],
+    () => {
+      expect run_deciding("trees --json", "reply,parent\n3,2\n") == printed([
+        `{"id":1,"answer":1,"author":"a","kind":"comment","pasted":"","words":"好"}`,
+        `{"id":2,"answer":1,"author":"a","kind":"comment","pasted":"","words":"好」啊"}`,
+        `{"id":3,"answer":1,"author":"b","kind":"decided","parent":2,"doubt":"tie",`
+          + `"candidates":[1,2],"pasted":"回复 甲：「好」啊」","words":"真的"}`,
+        `{"id":4,"answer":1,"author":"c","kind":"uncertain","doubt":"tie","candidates":[1,2],`
+          + `"pasted":"回复 甲：「好」","words":"啊」真的"}`,
+      ])
+    },
+  )
+}
+
+test "a reply whose decided parent is lost or was edited is cut as for no_match" with scenarios {
+  thread: List<(Int, Str, Int, Str)> = [
+    (1, "a", 0, "他说「好」吧"),
+    (1, "b", 1, "回复 甲：「他说「好」吧」是吗"),
+    (1, "c", 2, "该评论已被修改"),
+    (1, "a", 3, `回复 丙:"原来的话" 不对`),
+  ]
+
+  with_thread(thread, () => {
+    expect run_deciding("trees --json", "reply,parent\n2,lost\n4,3\n") == printed([
+      `{"id":1,"answer":1,"author":"a","kind":"comment","pasted":"","words":"他说「好」吧"}`,
+      `{"id":2,"answer":1,"author":"b","kind":"decided","candidates":[1],`
+        + `"pasted":"回复 甲：「他说「好」","words":"吧」是吗"}`,
+      `{"id":3,"answer":1,"author":"c","kind":"comment","pasted":"","words":"该评论已被修改"}`,
+      `{"id":4,"answer":1,"author":"a","kind":"decided","parent":3,"doubt":"no_match",`
+        + `"candidates":[],"pasted":"回复 丙:\"原来的话\" ","words":"不对"}`,
+    ])
+  })
+}
+
+test "a spreadsheet's decisions can overrule a parent that was found" with scenarios {
+  thread: List<(Int, Str, Int, Str)> = [
+    (1, "a", 0, "同意"),
+    (1, "c", 1, "同意"),
+    (1, "b", 2, "回复 甲：「同意」为什么？"),
+    (1, "a", 3, "回复 乙：「回复 甲：「同意」为什么？」不为什么"),
+    (1, "b", 4, "回复 甲：「同意」我不同意"),
+    (1, "a", 5, "回复 丁：「同意」谢谢"),
+    (1, "c", 6, "回复 乙：「删了」别删"),
+  ]
+
+  sheet = "\u{feff}parent,note,reply\r\nlost,\"甲说过两次,删了一条\",3\r\n2,,5\r\n2,丙曾叫丁,6\r\n"
+    + "lost,,7\r\n,以后再看,99\r\n"
+  with_thread(thread, () => {
+    expect run_deciding("trees", sheet) == printed([
+      "answer 1",
+      "  #1 甲: 同意",
+      "  #2 丙: 同意",
+      "    #5 乙 → #2 (decided; #1 fits): 我不同意",
+      "    #6 甲 → #2 (decided; #1, #2 fit, but not their authors' nicknames): 谢谢",
+      "  #3 乙 → lost (decided; #1 fits): 回复 甲：「同意」为什么？",
+      "    #4 甲 → #3: 不为什么",
+      "  #7 丙 → lost (decided; no comment fits): 回复 乙：「删了」别删",
+    ])
+  })
+}
+
+test "a bad decisions file is refused by name, and nothing is printed" with scenarios {
+  with_three_doubts(() => {
+    expect run_deciding("trees", "reply,parent\n5,4\n7,6\n")
+      == refusal("decisions: line 3: comment 6 isn't earlier than reply 7")
+    expect run_deciding("trees", "reply,parent\n5,\"4\n")
+      == refusal("decisions: line 2: a quote isn't closed")
+    expect run_deciding("trees", "reply,parent\n5,\"4\n\u{1b}\"\n")
+      == refusal(`decisions: line 2: the parent has to be an id, lost or empty, not "4\x0a\x1b"`)
+    expect run_command("trees comments nicknames --decisions lost")
+      == refusal(`"lost": no such file or folder`)
+    write_file("bad", [0xba, 0xc3])
+    expect run_command("trees comments nicknames --decisions bad")
+      == refusal(`"bad": it isn't UTF-8 text`)
+  })
+}
+
+test "compare takes no decisions" with scenarios {
+  with_three_ties(() => {
+    refused = run_deciding("compare", "reply,parent\n")
+    expect refused.exit_code == 2 and refused.stdout.is_empty()
+  })
+}
