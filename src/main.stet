@@ -12,15 +12,21 @@ import ./parents { Decision }
 import ./rows
 import ./rules
 import ./trees
+import ./worksheet
 
 // Finds what each quoted reply was answering.
 type Command =
-  | trees(comments: cli.File, nicknames: cli.File, TreeOptions)  // print the conversation trees
-  | compare(comments: cli.File, nicknames: cli.File)             // compare with the old reader
+  | trees(comments: cli.File, nicknames: cli.File, TreeOptions)    // print the conversation trees
+  | doubts(comments: cli.File, nicknames: cli.File, DoubtOptions)  // print a worksheet of doubts
+  | compare(comments: cli.File, nicknames: cli.File)               // compare with the old reader
 
 data TreeOptions {
   json: Bool,            // print a line of JSON for each comment
   decisions: cli.File?,  // settle replies as this CSV file says
+}
+
+data DoubtOptions {
+  decisions: cli.File?,  // carry over the decisions in this CSV file
 }
 
 Command is cli.Cli
@@ -91,6 +97,17 @@ fn print_trees(
   0
 }
 
+fn print_doubts(archive: Archive, nicknames: Nicknames, decided: Map<Size, Decision>) -> u8 {
+  proved require rules.are_possible(decided, archive.comments)
+  spec rebuilt = trees.rebuild(archive, nicknames, decided)
+  claim if succeeds {
+    io.printed() == worksheet.render(rebuilt, archive.comments).bytes
+  }
+
+  print(worksheet.render(trees.rebuild(archive, nicknames, decided), archive.comments))
+  0
+}
+
 fn print_comparison(archive: Archive, nicknames: Nicknames) -> u8 {
   disagreements = comparison.compare(archive, nicknames)
   print(comparison.render(disagreements, archive.comments.size))
@@ -103,6 +120,11 @@ fn run(command: Command) -> u8 {
       archive = read_archive(export)
       nicknames = read_nicknames(table)
       print_trees(archive, nicknames, read_decisions(options.decisions, archive), options)
+    }
+    :doubts(export, table, options) => {
+      archive = read_archive(export)
+      nicknames = read_nicknames(table)
+      print_doubts(archive, nicknames, read_decisions(options.decisions, archive))
     }
     :compare(export, table) => print_comparison(read_archive(export), read_nicknames(table))
   }

@@ -33,7 +33,7 @@ The readers agree on 9 of 11 comments.
 END
 
 # Output that's lost isn't passed off as whole, or as a difference between the readers.
-for command in trees compare; do
+for command in trees doubts compare; do
   code=0
   "$PROGRAM" $command "$sample/comments.jsonl" "$sample/nicknames.csv" > /dev/full 2> err || code=$?
   test "$code" = 2
