@@ -1,13 +1,16 @@
 // Made-up people comment, reply and change their nicknames, and the old Python writes their
 // records. The site remembers what each reply really answered, to judge what's recovered.
+import csv
 import random
 import ./archive { Archive }
 import ./comments { Comment }
+import ./decisions
 import ./made_up { Fragment, minute, text_of }
 import ./nicknames { Change, Nicknames }
 import ./old_site { OldSite }
-import ./parents { Doubt, Parent }
+import ./parents { Decision, Doubt, Parent }
 import ./trees
+import ./worksheet
 
 type Author = u1 | u2 | u3
 
@@ -221,7 +224,11 @@ fn Export.expected_parent(self, reply_at: Size) -> Parent? {
 fn Export.outline(self, expected: [Parent?], parent: Size?, depth: Int) -> List<(Int, Int)> {
   var below = List<Size>()
   for at, each in expected {
-    sure_parent = if each is some(:found(found)) { some(found) } else { none }
+    sure_parent = match each {
+      some(:found(above) | :decided(:answered(above), _, _)) => some(above)
+      else => none
+    }
+
     if sure_parent == parent { below.push(at) }
   }
 
@@ -229,9 +236,13 @@ fn Export.outline(self, expected: [Parent?], parent: Size?, depth: Int) -> List<
   below.flat_map(at => [(Int(at), depth)] + @outline(expected, at, depth + 1))
 }
 
+fn Export.comments(self) -> List<Comment> {
+  List.filled_by(@posts.size, at => Comment { ..@posts[at].comment, id: @ids[at] })
+}
+
 // Checks all that's recovered from an export, and returns the doubts that came up.
 fn Export.check(self) -> List<Doubt> {
-  comments = List.filled_by(@posts.size, at => Comment { ..@posts[at].comment, id: @ids[at] })
+  comments = @comments()
   nodes = trees.rebuild(Archive(comments), Nicknames(@rows))
   expected = List.filled_by(@posts.size, at => @expected_parent(at))
   expect nodes.map(node => (Int(node.at), Int(node.depth))) == @outline(expected, none, 0)
@@ -298,4 +309,120 @@ test "busy sites with losses reach every kind of doubt, many times" {
   }
 
   for doubt in Doubt.all { expect doubts.count(each => each == doubt) >= 20 }
+}
+
+// An archivist who leaves some replies alone, gets some right and guesses at the rest.
+fn Export.some_decisions(self, edit rng: random.Rng) -> Map<Size, Decision> {
+  var decided = Map<Size, Decision>()
+  for at, post in @posts {
+    truth = post.truth else continue
+    if rng.below(3) == 0 { continue }
+    is_careful = rng.below(2) == 0
+    var choices = List<Decision>()
+    for other_at, other in @posts {
+      if other.comment.answer == post.comment.answer
+          and other.comment.posted < post.comment.posted
+          and (other.comment.id == truth.parent or not is_careful) {
+        choices.push(:answered(other_at))
+      }
+    }
+
+    if choices.is_empty() or not is_careful { choices.push(:lost) }
+    decided[at] = choices[rng.below(choices.size)]
+  }
+
+  decided
+}
+
+fn Export.cell_for(self, decision: Decision?) -> Text {
+  match decision {
+    some(:answered(at)) => "{@ids[at]}"
+    some(:lost) => "lost"
+    none => ""
+  }
+}
+
+// Checks the words of a decided reply.
+fn Export.check_cut(self, reply_at: Size, decision: Decision, words: Str) {
+  reply = @posts[reply_at].comment
+  truth = @posts[reply_at].truth else panic("only replies are decided")
+  if decision is :answered(at)
+      and could_write(reply, truth.nickname, @posts[at].comment, truth.is_mobile) {
+    pasted = OldSite.write(truth.nickname, @posts[at].comment.text, "", truth.is_mobile)
+    expect reply.text.first_chars(pasted.char_count()) + words == reply.text
+    if @posts[at].comment.id == truth.parent { expect words == truth.words }
+  } else {
+    alone = parents.recover(Archive([reply]), Nicknames([]), 0)
+    expect alone?.parent == :uncertain(:no_match, []) and alone?.reading.words == words
+    expect words.ends_with(truth.words)
+  }
+}
+
+// Checks the trees and the worksheet with some decisions, and returns the doubts that were settled.
+fn Export.check_decisions(self, seed: u32) -> List<Doubt?> {
+  var rng = random.new(seed), file = "reply,parent\n"
+  decided = @some_decisions(edit rng)
+  for at, id in @ids { file.add("{id},{@cell_for(decided.get(at))}\n") }
+
+  (comments, nicknames) = (@comments(), Nicknames(@rows))
+  archive = Archive(comments)
+  nodes = trees.rebuild(archive, nicknames, decisions.parse(file, comments))
+
+  var expected: List<Parent?> = List.filled(comments.size, none)
+  var settled = List<Doubt?>()
+  for node in trees.rebuild(archive, nicknames) {
+    after = nodes.first_where(each => each.at == node.at) else panic("a comment is missing")
+    expected[node.at] = node.reply?.parent
+    decision = decided.get(node.at) else {
+      expect after.reply == node.reply
+      continue
+    }
+
+    (some(before), some(reply)) = (node.reply, after.reply) else panic("it's no longer a reply")
+    (doubt, candidates): (Doubt?, List<Size>) = match before.parent {
+      :found(at) => (none, [at])
+      :uncertain(reason, fitting) => (reason, fitting)
+      :decided(_, _, _) => panic("nothing was decided")
+    }
+
+    expected[node.at] = :decided(decision, doubt, candidates)
+    expect reply.parent == expected[node.at]
+    expect reply.reading.pasted() + reply.reading.words == comments[node.at].text
+    @check_cut(node.at, decision, reply.reading.words)
+    settled.push(doubt)
+  }
+
+  expect nodes.map(node => (Int(node.at), Int(node.depth))) == @outline(expected, none, 0)
+
+  var listed = List<Size>()
+  for at, parent in expected {
+    if parent is some(:uncertain(_, _) | :decided(_, _, _)) { listed.push(at) }
+  }
+
+  listed.sort_by(at => (comments[at].answer, comments[at].posted, @ids[at]))
+  sheet = worksheet.render(nodes, comments)
+  expect csv.rows(sheet, ',')[1..].map(row => "{row[0]},{row[1]}")
+    == listed.map(at => "{@ids[at]},{@cell_for(decided.get(at))}")
+  expect trees.rebuild(archive, nicknames, decisions.parse(sheet, comments)) == nodes
+  settled
+}
+
+test "right or wrong, decisions change just their own replies, and survive the worksheet" (
+  events: Events,
+  seed: u32,
+) {
+  set_time_limit(120s)
+  _ = Export(events, seed).check_decisions(seed)
+}
+
+test "decisions on busy sites settle every kind of doubt, and overrule found parents" {
+  set_time_limit(120s)
+  var rng = random.new(2), settled = List<Doubt?>()
+  for seed in 0..100 {
+    events = List.filled_by(25, _ => random_event(edit rng))
+    settled.append(Export(events, u32(seed)).check_decisions(u32(seed)))
+  }
+
+  for doubt in Doubt.all { expect settled.count(each => each == doubt) >= 10 }
+  expect settled.count(each => each is none) >= 10
 }
