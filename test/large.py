@@ -55,11 +55,14 @@ def run(command, *options):
     return done.returncode, done.stdout.splitlines()
 
 
-def check(site, readers_differ):
-    """Runs each command on the site's export, and returns how many replies were uncertain."""
+def write_export(site):
     Path("comments").write_text("".join(json.dumps(each) + "\n" for each in site.comments))
     Path("nicknames").write_text("".join(site.table), encoding="utf-8")
 
+
+def check(site, readers_differ):
+    """Runs each command on the site's export, and returns how many replies were uncertain."""
+    write_export(site)
     code, lines = run("trees", "--json")
     rows = sorted(map(json.loads, lines), key=lambda row: row["id"])
     assert code == 0
@@ -79,6 +82,25 @@ def check(site, readers_differ):
     assert code == int(readers_differ)
     assert lines[-1].decode() == f"The readers agree on {agreed:,} of {len(rows):,} comments."
     return sum(row["kind"] == "uncertain" for row in rows)
+
+
+def check_decisions(site):
+    """Gives every reply its real parent, and then gives the worksheet back."""
+    write_export(site)
+    parents = ["" if parent is None else parent for parent, _ in site.truths]
+    decisions = "".join(f"{id},{parent}\n" for id, parent in enumerate(parents))
+    Path("decisions").write_text("reply,parent\n" + decisions)
+    code, decided = run("trees", "--json", "--decisions", "decisions")
+    rows = sorted(map(json.loads, decided), key=lambda row: row["id"])
+    assert code == 0
+    for row, (parent, words) in zip(rows, site.truths, strict=True):
+        kind = "comment" if parent is None else "decided"
+        assert (row["kind"], row.get("parent"), row["words"]) == (kind, parent, words), row
+
+    code, lines = run("doubts", "--decisions", "decisions")
+    assert code == 0 and len(lines) == 1 + len(parents) - parents.count("")
+    Path("worksheet").write_bytes(b"\n".join(lines))
+    assert run("trees", "--json", "--decisions", "worksheet") == (0, decided)
 
 
 def busy_site(size):
@@ -122,3 +144,5 @@ assert check(busy_site(100_000 * SCALE), readers_differ=True) < 1000 * SCALE
 assert check(one_chain(100_000 * SCALE), readers_differ=True) == 0
 assert check(everyone_agrees(2000 * SCALE), readers_differ=False) == 0
 assert check(popular_comment(50_000 * SCALE), readers_differ=False) == 0
+check_decisions(busy_site(50_000 * SCALE))
+check_decisions(popular_comment(25_000 * SCALE))
