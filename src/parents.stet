@@ -109,6 +109,10 @@ pub fn decide(recovered: Reply, decision: Decision, comments: [Comment], stored:
     :lost => none
   }
 
+  if decision is :answered(at) and quoted is some(reading_at) {
+    proof quoted_in_one_way(stored.text, comments[at], readings[reading_at])
+  }
+
   // With no quoted comment to go by, the shortest quotation takes none of the author's words.
   (doubt, candidates) = recovered.parent.doubt_and_candidates()
   Reply { reading: readings[quoted else 0], parent: :decided(decision, doubt, candidates) }

@@ -257,3 +257,22 @@ pub proof fn nobody_is_misplaced(
   unfold is_recovered(recovered, comments, nicknames, reply_at)
   prove fits_for(comments, nicknames, reply_at)[at] == 2
 }
+
+// The same harm, from a decision. If it's right, or says `lost`, the author loses none of their
+// words. Nor do they if it names a comment that the record doesn't quote.
+pub proof fn right_decision_keeps_words(
+  reply: Reply,
+  finding: Parent,
+  decision: Decision,
+  comments: [Comment],
+  stored: Comment,
+  written: Reading,
+) {
+  require is_decided(reply, finding, decision, comments, stored), written.is_reading_of(stored.text)
+  claim if decision is :answered(at) and at < comments.size and quotes(written, comments[at]) {
+    reply.reading.words == written.words
+  }
+
+  claim reply.reading.words.ends_with(written.words)
+    or decision is :answered(at) and at < comments.size and quotes(reply.reading, comments[at])
+}
