@@ -43,6 +43,43 @@ pub InvalidRow is Shown {
 // The two cells of a row that matter, as they were written.
 pub data Entry { line_number: Int, reply: Text, parent: Text }
 
+// Whether a row says this about the reply at position `at`.
+pub spec fn Entry.says(self, at: Size, decision: Decision, comments: [Comment]) -> Bool {
+  is_id_of(@reply, at, comments) and spells(@parent, decision, comments)
+}
+
+pub spec fn spells(cell: [u8], decision: Decision, comments: [Comment]) -> Bool {
+  match decision {
+    :answered(at) => is_id_of(cell, at, comments)
+    :lost => cell == "lost"
+  }
+}
+
+pub spec fn is_id_of(cell: [u8], at: Size, comments: [Comment]) -> Bool {
+  at < comments.size and cell == signed_decimal(comments[at].id)
+}
+
+// Whether the rows that have a parent are just these decisions, once each.
+pub spec fn are_written(
+  decided: Map<Size, Decision>,
+  entries: [Entry],
+  comments: [Comment],
+) -> Bool {
+  (every entry in entries {
+    entry.parent.is_empty() or any at, decision in decided { entry.says(at, decision, comments) }
+  })
+    and (every at, decision in decided {
+      any entry in entries { entry.says(at, decision, comments) }
+    })
+    and every j in 0..entries.size {
+      every i in 0..j {
+        entries[i].parent.is_empty()
+          or entries[j].parent.is_empty()
+          or entries[i].reply != entries[j].reply
+      }
+    }
+}
+
 // Returns each decision by the position of its reply.
 pub fn parse(file: Str, comments: [Comment]) -> Map<Size, Decision> {
   claim if succeeds { rules.are_possible(result, comments) }
@@ -91,12 +128,24 @@ fn column_named(name: Str, header: [Text], line_number: Int) -> Size {
 
 pub fn resolve(entries: [Entry], comments: [Comment]) -> Map<Size, Decision> {
   claim if succeeds { rules.are_possible(result, comments) }
+  claim if succeeds { are_written(result, entries, comments) }
 
-  var positions = Map<Int, Size>()
-  for at, comment in comments { positions[comment.id] = at }
+  // Rows that could all be true are never refused, or read as anything else.
+  claim every meant: Map<Size, Decision> {
+    if comments.all_distinct(comment => comment.id)
+        and rules.are_possible(meant, comments)
+        and are_written(meant, entries, comments) {
+      succeeds and result == meant
+    }
+  }
 
+  positions = index_by_id(comments)
   var decisions = Map<Size, Decision>()
-  for entry in entries {
+  for index, entry in entries {
+    invariant rules.are_possible(decisions, comments)
+    invariant are_written(decisions, entries[..index], comments)
+    invariant every at, _ in decisions { positions.get(comments[at].id) == at }
+
     if entry.parent.is_empty() { continue }
     line_number = entry.line_number
 
@@ -114,8 +163,40 @@ pub fn resolve(entries: [Entry], comments: [Comment]) -> Map<Size, Decision> {
   decisions
 }
 
+spec fn is_index_of(positions: Map<Int, Size>, comments: [Comment]) -> Bool {
+  (every comment in comments { positions.has(comment.id) })
+    and every id, at in positions { at < comments.size and comments[at].id == id }
+}
+
+fn index_by_id(comments: [Comment]) -> Map<Int, Size> {
+  claim is_index_of(result, comments)
+
+  var positions = Map<Int, Size>()
+  for at, comment in comments { positions[comment.id] = at }
+  positions
+}
+
 // Returns the position of an entry's reply, and what was decided about it.
 fn decision_in(entry: Entry, positions: Map<Int, Size>, comments: [Comment]) -> (Size, Decision) {
+  proved require is_index_of(positions, comments)
+  claim if succeeds {
+    entry.says(result.0, result.1, comments)
+      and positions.get(comments[result.0].id) == result.0
+      and rules.is_reply(comments[result.0])
+      and rules.is_possible(result.1, comments, comments[result.0])
+  }
+
+  claim every at: Size {
+    every meant: Decision {
+      if comments.all_distinct(comment => comment.id)
+          and entry.says(at, meant, comments)
+          and rules.is_reply(comments[at])
+          and rules.is_possible(meant, comments, comments[at]) {
+        succeeds and result == (at, meant)
+      }
+    }
+  }
+
   reply_id = id_in(entry.reply) else fail Problem.bad_reply(entry.reply)
   reply_at = positions.get(reply_id) else fail Problem.unknown_id(reply_id)
   reply = comments[reply_at]
@@ -132,6 +213,8 @@ fn decision_in(entry: Entry, positions: Map<Int, Size>, comments: [Comment]) -> 
 
 // An id has one spelling, which is the one that's printed.
 fn id_in(cell: Str) -> Int? {
+  claim every id: Int { (result == id) == (cell == signed_decimal(id)) }
+
   id = try cell.to_int()
   if cell == "{id}" { id } else { none }
 }
