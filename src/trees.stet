@@ -14,6 +14,10 @@ pub spec fn Node.is_faithful(self, comments: [Comment]) -> Bool {
     and if @reply is some(reply) { rules.is_faithful(reply, comments, comments[@at]) }
 }
 
+pub spec fn Node.decision(self) -> Decision? {
+  if @reply?.parent is some(:decided(decision, _, _)) { decision } else { none }
+}
+
 spec fn places_of(nodes: [Node]) -> [Place] {
   nodes.map(node => Place { at: node.at, depth: node.depth })
 }
@@ -42,8 +46,11 @@ pub fn rebuild(
     )
   }
 
+  claim every node in result { node.decision() == decisions.get(node.at) }
+
   // Every comment appears exactly once.
   claim every at in 0..archive.comments.size { result.count(node => node.at == at) == 1 }
+  claim result.all_distinct(node => node.at)
 
   // A reply is one level below its parent, which is the nearest comment above it that's less deep.
   // Any other comment is at the top level.

@@ -1,8 +1,12 @@
 // Writes the CSV that an archivist fills in, and gives back as the decisions file.
 import csv
+import ./archive { Archive }
 import ./comments { Comment }
+import ./decisions { Entry }
+import ./nicknames { Nicknames }
 import ./outline { escaped }
-import ./parents { Parent }
+import ./parents { Decision, Parent }
+import ./rules
 import ./trees { Node }
 
 const header = "reply,parent,doubt,candidates,record,choices\n"
@@ -15,6 +19,15 @@ pub data Row {
   candidates: Text,
   record: Text,
   choices: Text,
+}
+
+// Whether a row is for this reply, which wasn't simply found, and has its decision if there is one.
+spec fn Row.is_for(self, node: Node, comments: [Comment]) -> Bool {
+  decisions.is_id_of(@reply, node.at, comments) and match node.reply?.parent {
+    some(:decided(decision, _, _)) => decisions.spells(@parent, decision, comments)
+    some(:uncertain(_, _)) => @parent.is_empty()
+    some(:found(_)) | none => false
+  }
 }
 
 pub fn render(nodes: [Node], comments: [Comment]) -> Text {
@@ -30,12 +43,39 @@ pub fn render(nodes: [Node], comments: [Comment]) -> Text {
 
 // There's a row for each reply that's uncertain or decided, by answer, time and id.
 pub fn rows(nodes: [Node], comments: [Comment]) -> List<Row> {
+  claim every row in result {
+    any node in nodes { row.is_for(node, comments) }
+  }
+
+  claim every node in nodes {
+    if node.reply?.parent is some(:uncertain(_, _) | :decided(_, _, _)) {
+      any row in result { row.is_for(node, comments) }
+    }
+  }
+
+  claim if nodes.all_distinct(node => node.at) and comments.all_distinct(comment => comment.id) {
+    result.all_distinct(row => row.reply)
+  }
+
   var listed = nodes.filter(node => node.reply is some(reply) and reply.parent is not :found(_))
   listed.sort_by(node => (comments[node.at].answer, comments[node.at].posted, comments[node.at].id))
-  listed.map(node => row_of(node, comments))
+  prove if nodes.all_distinct(node => node.at) { listed.all_distinct(node => node.at) }
+  sheet = listed.map(node => row_of(node, comments))
+  prove every index, row in sheet { decisions.is_id_of(row.reply, listed[index].at, comments) }
+  prove every j in 0..sheet.size {
+    every i in 0..j {
+      if sheet[i].reply == sheet[j].reply { comments[listed[i].at].id == comments[listed[j].at].id }
+    }
+  } by {
+    distinct_ints_print_differently(comments[listed[i].at].id, comments[listed[j].at].id)
+  }
+
+  sheet
 }
 
 fn row_of(node: Node, comments: [Comment]) -> Row {
+  claim if node.reply?.parent is not some(:found(_)) { result.is_for(node, comments) }
+
   stored = comments[node.at]
   reply = node.reply else panic("only replies are listed")
   (doubt, candidates) = reply.parent.doubt_and_candidates()
@@ -58,4 +98,53 @@ fn decision_cell(parent: Parent, comments: [Comment]) -> Text {
     :decided(:lost, _, _) => "lost"
     :found(_) | :uncertain(_, _) => ""
   }
+}
+
+// If the worksheet's cells come back unedited, they're read as the decisions that it was made with.
+pub proof fn reads_back(
+  archive: Archive,
+  nicknames: Nicknames,
+  decided: Map<Size, Decision>,
+  entries: [Entry],
+) {
+  nodes = trees.rebuild(archive, nicknames, decided)
+  sheet = rows(nodes, archive.comments)
+
+  require archive.comments.all_distinct(comment => comment.id)
+  require rules.are_possible(decided, archive.comments)
+  require entries.size == sheet.size and every at, entry in entries {
+    entry.reply == sheet[at].reply and entry.parent == sheet[at].parent
+  }
+
+  claim (some(decisions.resolve(entries, archive.comments)) catch _ { none }) == some(decided)
+
+  comments = archive.comments
+  prove nodes.all_distinct(node => node.at)
+  prove sheet.all_distinct(row => row.reply)
+  prove every node in nodes { node.decision() == decided.get(node.at) }
+  prove every at in 0..comments.size {
+    any node in nodes { node.at == at }
+  }
+
+  prove every at, _ in decided { at < comments.size }
+  prove every at, _ in decided {
+    any node in nodes { node.at == at }
+  }
+
+  prove every at, decision in decided {
+    any row in sheet {
+      decisions.is_id_of(row.reply, at, comments)
+        and decisions.spells(row.parent, decision, comments)
+    }
+  }
+
+  prove every at, decision in decided {
+    any entry in entries { entry.says(at, decision, comments) }
+  }
+
+  prove every entry in entries {
+    entry.parent.is_empty() or any at, decision in decided { entry.says(at, decision, comments) }
+  }
+
+  prove decisions.are_written(decided, entries, comments)
 }
