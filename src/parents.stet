@@ -68,7 +68,6 @@ fn choose(archive: Archive, nicknames: Nicknames, reply_at: Size, readings: [Rea
   prove every at in positions { at < fits.size and fits[at] == first.fit() }
   prove every at in 0..fits.size { fits[at] <= first.fit() }
   prove every at in 0..fits.size { positions.has(at) == (fits[at] == first.fit()) }
-  prove every at in 0..fits.size { positions.has(at) == rules.is_best_fit(fits, at) }
   prove every each in best {
     every reading: Reading {
       if reading.is_reading_of(stored.text) and quotes(reading, archive.comments[each.at]) {

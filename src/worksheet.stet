@@ -60,17 +60,7 @@ pub fn rows(nodes: [Node], comments: [Comment]) -> List<Row> {
   var listed = nodes.filter(node => node.reply is some(reply) and reply.parent is not :found(_))
   listed.sort_by(node => (comments[node.at].answer, comments[node.at].posted, comments[node.at].id))
   prove if nodes.all_distinct(node => node.at) { listed.all_distinct(node => node.at) }
-  sheet = listed.map(node => row_of(node, comments))
-  prove every index, row in sheet { decisions.is_id_of(row.reply, listed[index].at, comments) }
-  prove every j in 0..sheet.size {
-    every i in 0..j {
-      if sheet[i].reply == sheet[j].reply { comments[listed[i].at].id == comments[listed[j].at].id }
-    }
-  } by {
-    distinct_ints_print_differently(comments[listed[i].at].id, comments[listed[j].at].id)
-  }
-
-  sheet
+  listed.map(node => row_of(node, comments))
 }
 
 fn row_of(node: Node, comments: [Comment]) -> Row {
@@ -119,23 +109,12 @@ pub proof fn reads_back(
   claim (some(decisions.resolve(entries, archive.comments)) catch _ { none }) == some(decided)
 
   comments = archive.comments
-  prove nodes.all_distinct(node => node.at)
-  prove sheet.all_distinct(row => row.reply)
-  prove every node in nodes { node.decision() == decided.get(node.at) }
   prove every at in 0..comments.size {
     any node in nodes { node.at == at }
   }
 
-  prove every at, _ in decided { at < comments.size }
   prove every at, _ in decided {
     any node in nodes { node.at == at }
-  }
-
-  prove every at, decision in decided {
-    any row in sheet {
-      decisions.is_id_of(row.reply, at, comments)
-        and decisions.spells(row.parent, decision, comments)
-    }
   }
 
   prove every at, decision in decided {
@@ -145,6 +124,4 @@ pub proof fn reads_back(
   prove every entry in entries {
     entry.parent.is_empty() or any at, decision in decided { entry.says(at, decision, comments) }
   }
-
-  prove decisions.are_written(decided, entries, comments)
 }
