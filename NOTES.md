@@ -54,9 +54,10 @@ None.
   Unknown fields and columns are ignored.
 - In the decisions file, an id is written just as the program prints it, and `lost` is in lower case.
   So `07`, `+7`, `7.0`, `#7`, `Lost` and a cell with a space in it are refused.
-- A row with an empty `parent` is ignored whatever its `reply` holds, and doesn't count as deciding it.
+- A row with an empty `parent` is ignored whatever its `reply` holds, so it decides nothing.
 - A decisions file is damaged if it isn't valid CSV, if its header hasn't exactly one `reply` and one
   `parent`, or if a row has more or fewer cells than the header. Other columns may share a name.
-- One fault in the decisions file is reported: the first damage, or else the first row that's refused.
+- One fault in the decisions file is reported: the first damage, or else the first refused row.
 - The worksheet's "last three candidates" are the last in its `candidates` cell, so those with the
   highest ids.
+- If `--decisions` is given twice, only the last file is read.

@@ -2,9 +2,9 @@
 
 A Chinese question site stored each reply with a nickname and a clipped quotation pasted in front,
 and kept no link to its parent. This command finds what each reply was answering, rebuilds the
-conversation trees, and marks the replies that remain uncertain. It replaces the reader in the
-site's old Python module, [legacy/quoted_reply.py](legacy/quoted_reply.py), and can run that reader
-to compare the two.
+conversation trees, and marks the replies that remain uncertain, which an archivist can then settle.
+It replaces the reader in the site's old Python module,
+[legacy/quoted_reply.py](legacy/quoted_reply.py), and can run that reader to compare the two.
 
 ## Running it
 `stet build` writes tmp/main, and beside it tmp/main.foreign, which it needs. Building takes
@@ -43,6 +43,56 @@ The exit code is 1 if `compare` finds a difference, and 2 for bad input or lost 
 
 A million comments take about ten seconds and a gigabyte. An uncertain reply lists all its
 candidates, which can cost more: two people who answer each other 5,000 times make 40 MB of output.
+Deciding every reply about doubles the time.
+
+## Settling replies
+`doubts` prints a worksheet, with a row for each uncertain reply. `choices` shows its last three
+candidates.
+
+    $ tmp/main doubts sample/comments.jsonl sample/nicknames.csv > sheet.csv
+    $ cat sheet.csv
+    reply,parent,doubt,candidates,record,choices
+    10,,tie,7 9,回复 小明：「同意」怎么又说一遍？,#7 同意 | #9 同意
+    12,,no_match,,回复 茶叶蛋：「这条后来删了」别删啊……,
+
+In `parent`, write the id of the comment that was answered, which needn't be a candidate, or `lost`
+if it isn't in the export. A row with no parent is ignored, and so are all the columns but `reply`
+and `parent`. To correct a parent that was found, add a row. Then save it as CSV in UTF-8:
+
+    reply,parent,doubt,candidates,record,choices
+    10,9,tie,7 9,回复 小明：「同意」怎么又说一遍？,#7 同意 | #9 同意
+    12,,no_match,,回复 茶叶蛋：「这条后来删了」别删啊……,
+    8,lost,,,,
+
+Give that to `trees`. A decided reply goes under its parent with its whole branch, or with `lost`
+starts its own tree. It's marked as decided, and still says what was found.
+
+    $ tmp/main trees sample/comments.jsonl sample/nicknames.csv --decisions sheet.csv | tail -n 6
+      #6 明月几时有: 同意
+      #7 小明: 同意
+      #8 茶叶蛋 → lost (decided; #7 fits): 回复 小明：「同意」你同意哪一点？
+      #9 小明: 同意
+        #10 阿Ｑ → #9 (decided; #7, #9 fit equally well): 怎么又说一遍？
+      #12 明月几时有 → uncertain (no comment fits): 回复 茶叶蛋：「这条后来删了」别删啊……
+
+In JSON its `kind` is `decided`, it has a `parent` unless that's lost, and `doubt` and `candidates`
+are as they were. A parent that had been found is the one candidate, with no `doubt`.
+
+To carry the work over to a newer export, give the sheet to `doubts`. The new one has your decisions
+and the remaining doubts, but no columns that you added. Write it to another file, since the shell
+would empty sheet.csv before it's read.
+
+    $ tmp/main doubts newer.jsonl newer.csv --decisions sheet.csv > next.csv
+
+**A wrong decision can misplace a reply and its cut.** If the decided parent would give the
+quotation, whatever the nickname, the record is cut after that quotation. So the wrong parent, or one
+that was edited into a longer match, can put the start of the author's words in `pasted`. Otherwise,
+and with `lost`, the record is cut as for `no_match`.
+
+The run fails, naming the file and the line, if the file is damaged or a row can't be true: a cell
+has another form, an id isn't in the export, the comment isn't a reply or was already decided, or
+the parent is under another answer or isn't earlier. A spreadsheet may round long ids, so import
+`reply` and `parent` as text if yours have more than 11 digits.
 
 ## Input
 Both files are UTF-8, may be in any order, and give times in RFC 3339. Those in sample/ are made up.
@@ -81,7 +131,8 @@ quotation that the old writer could have pasted, in both commands. That has two 
 
 ## What's proved
 These hold for any comments and nickname rows, once the files have been read, in a run that finishes.
-[src/rules.stet](src/rules.stet) states the rules for a reply.
+[src/rules.stet](src/rules.stet) states the rules for a reply. What's said here of choosing a parent
+and of the cut is for replies that nobody decided. Decisions have their own list below.
 
 - A comment is treated as a reply exactly when its record has one of the two styles. The reader
   finds every way to split it, so no comment that fits is missed.
@@ -95,7 +146,7 @@ These hold for any comments and nickname rows, once the files have been read, in
   author's words. As a candidate, it leaves words that end with all of theirs.
 - A `no_match` reply's words end with all that its author wrote, whatever the lost comment said.
 - Every comment is in the trees exactly once. A reply is one level below its parent, in its parent's
-  branch, and any other comment is at the top level.
+  branch, whether that was found or decided, and any other comment is at the top level.
 - `trees --json` prints a line for each comment, with the recovered parent or doubt and candidates.
   `pasted` followed by `words` is the stored record, character for character.
 - The outline has one indented line for each comment, with its depth (up to 20), id and author's
@@ -104,6 +155,22 @@ These hold for any comments and nickname rows, once the files have been read, in
 - `compare` gives every record to the old reader, and finds each comment and field on which the two
   readers differ.
 - Reading the export gives one comment for each line that isn't blank, and no two share an id.
+
+For any decisions, once the file has been split into rows and cells:
+
+- A decided parent is an earlier comment under the same answer. Every comment still appears once, and
+  `pasted` followed by `words` is still its record.
+- A decision changes only its own reply. Every other comment has the parent, doubt, candidates and
+  words that it would have with no decisions.
+- A decided reply is marked so in both outputs, with the parent that was decided. In JSON it keeps
+  the doubt and the candidates that it had.
+- If the decided parent is the one that was really quoted, as it was then, the words are exactly the
+  author's. If it's `lost`, or wouldn't give the quotation, they end with all that the author wrote.
+- The rows that have a parent are accepted exactly when each could be true and no two are about the
+  same reply. The decisions are then just what they say.
+- The worksheet has one row for each uncertain or decided reply, and no others. Its `reply` and
+  `parent` cells are read back as the decisions that it was made with. Writing those cells as CSV,
+  and splitting that again, is only tested.
 
 Where the proofs stop:
 - If the real parent or its author's nickname is missing from the files, another comment can be
@@ -119,13 +186,16 @@ Where the proofs stop:
   exit codes.
 - The order of the trees and of siblings, and the outline's headings and its wording of a doubt, with
   the candidates in it.
+- The order of the worksheet's rows and its other four columns, and the wording and line number of a
+  refused decision.
 - That a candidate is listed only once, and that `compare` lists nothing but the true differences.
 - The text that `compare` prints, and all of the Python.
 
 The main tests simulate sites whose records the old Python writes. On complete ones, each reply gets
 its real parent and words, or is a tie that includes the real parent. Others lose comments and
 nickname rows, and give events the same time. There each parent and doubt matches a slow model, and
-every kind of doubt has to come up. Scripts run the built program on 100,000 comments, and check that
-crowding them under one answer, author or nickname doesn't make it much slower.
+every kind of doubt has to come up. Those sites also get right and wrong decisions, which are checked
+against the model and sent through the worksheet. Scripts run the built program on 100,000 comments,
+and check that crowding them under one answer, author or nickname doesn't make it much slower.
 
 A nickname in the table is checked as it's read. No other rule rests on a check at run time.

@@ -10,6 +10,13 @@ python3 -B "$sample/make_up.py" | diff - "$sample/comments.jsonl"
 grep -qxF '        #4 阿Ｑ → #3: 明明就是！' out
 test "$(grep -c uncertain out)" = 2
 
+# The round that README.md shows.
+"$PROGRAM" doubts "$sample/comments.jsonl" "$sample/nicknames.csv" | sed 's/^10,,/10,9,/' > sheet.csv
+echo '8,lost,,,,' >> sheet.csv
+"$PROGRAM" trees "$sample/comments.jsonl" "$sample/nicknames.csv" --decisions sheet.csv > out
+grep -qxF '    #10 阿Ｑ → #9 (decided; #7, #9 fit equally well): 怎么又说一遍？' out
+grep -qxF '  #8 茶叶蛋 → lost (decided; #7 fits): 回复 小明：「同意」你同意哪一点？' out
+
 code=0
 "$PROGRAM" compare "$sample/comments.jsonl" "$sample/nicknames.csv" > out || code=$?
 test "$code" = 1
