@@ -1,7 +1,10 @@
 # Notes
 
 ## Open questions
-None.
+- What should `latest` do about a candidate with the reply's own timestamp? Its ticket asks for the
+  most recent candidate, whatever the doubt, but rule 1 says that a parent is earlier. Rule 1 wins for
+  now: `latest` passes over such a candidate and takes the most recent earlier one. If there's none,
+  as in every `same_time` doubt, the reply stays uncertain and the run goes on.
 
 ## Rules that must always hold
 1. A reply's parent is always an earlier comment under the same answer, around a leap second too,
@@ -19,6 +22,9 @@ None.
 7. A decision changes only its own reply. Every other comment keeps its kind, parent, doubt,
    candidates and words.
 8. Giving the worksheet back unedited yields the same trees as the decisions that it was made with.
+9. A reply that's settled by `latest` goes under one of its own candidates, and is marked as decided.
+10. A decisions file without `latest` gives the trees and worksheet that it gave before that word
+    was allowed.
 
 ## Other rules
 - The old Python module defines the format, including the length of a quotation.
@@ -52,8 +58,14 @@ None.
   in UTC.
 - A damaged line, a repeated id or text that isn't Unicode fails the run before anything is printed.
   Unknown fields and columns are ignored.
-- In the decisions file, an id is written just as the program prints it, and `lost` is in lower case.
-  So `07`, `+7`, `7.0`, `#7`, `Lost` and a cell with a space in it are refused.
+- In the decisions file, an id is written just as the program prints it, and `lost` and `latest` are
+  in lower case. So `07`, `+7`, `7.0`, `#7`, `Lost`, `Latest` and a cell with a space in it are refused.
+- `latest` is the reply's most recent candidate that's earlier than it, and the one with the highest
+  id if several share that time. A parent that was found is the one candidate. The reply is then
+  placed, cut and shown as if that id had been written, in the worksheet too.
+- If `latest` comes to no comment, the reply stays uncertain, and its `parent` in the worksheet is
+  empty. The row is still checked like one with `lost`, so a second row for that reply is refused as
+  "already decided".
 - A row with an empty `parent` is ignored whatever its `reply` holds, so it decides nothing.
 - A decisions file is damaged if it isn't valid CSV, if its header hasn't exactly one `reply` and one
   `parent`, or if a row has more or fewer cells than the header. Other columns may share a name.
