@@ -1,7 +1,7 @@
 // The decisions file, in which an archivist says what replies answered.
 import csv
 import ./comments { Comment }
-import ./parents { Decision }
+import ./parents { Instruction }
 import ./record
 import ./rules
 
@@ -27,7 +27,7 @@ pub InvalidRow is Shown {
       :missing_column(name) => "there's no column {name}"
       :repeated_column(name) => "there's more than one column {name}"
       :bad_reply(cell) => "the reply has to be an id, not {cell}"
-      :bad_parent(cell) => "the parent has to be an id, lost or empty, not {cell}"
+      :bad_parent(cell) => "the parent has to be an id, lost, latest or empty, not {cell}"
       :unknown_id(id) => "there's no comment {id} in the export"
       :not_a_reply(id) => "comment {id} isn't a reply"
       :already_decided(id) => "an earlier row already decided reply {id}"
@@ -44,14 +44,15 @@ pub InvalidRow is Shown {
 pub data Entry { line_number: Int, reply: Text, parent: Text }
 
 // Whether a row says this about the reply at position `at`.
-pub spec fn Entry.says(self, at: Size, decision: Decision, comments: [Comment]) -> Bool {
-  is_id_of(@reply, at, comments) and spells(@parent, decision, comments)
+pub spec fn Entry.says(self, at: Size, instruction: Instruction, comments: [Comment]) -> Bool {
+  is_id_of(@reply, at, comments) and spells(@parent, instruction, comments)
 }
 
-pub spec fn spells(cell: [u8], decision: Decision, comments: [Comment]) -> Bool {
-  match decision {
-    :answered(at) => is_id_of(cell, at, comments)
-    :lost => cell == "lost"
+pub spec fn spells(cell: [u8], instruction: Instruction, comments: [Comment]) -> Bool {
+  match instruction {
+    :exactly(:answered(at)) => is_id_of(cell, at, comments)
+    :exactly(:lost) => cell == "lost"
+    :latest => cell == "latest"
   }
 }
 
@@ -59,17 +60,18 @@ pub spec fn is_id_of(cell: [u8], at: Size, comments: [Comment]) -> Bool {
   at < comments.size and cell == signed_decimal(comments[at].id)
 }
 
-// Whether the rows that have a parent are just these decisions, once each.
+// Whether the rows that have a parent are just these instructions, once each.
 pub spec fn are_written(
-  decided: Map<Size, Decision>,
+  instructions: Map<Size, Instruction>,
   entries: [Entry],
   comments: [Comment],
 ) -> Bool {
   (every entry in entries {
-    entry.parent.is_empty() or any at, decision in decided { entry.says(at, decision, comments) }
+    entry.parent.is_empty()
+      or any at, instruction in instructions { entry.says(at, instruction, comments) }
   })
-    and (every at, decision in decided {
-      any entry in entries { entry.says(at, decision, comments) }
+    and (every at, instruction in instructions {
+      any entry in entries { entry.says(at, instruction, comments) }
     })
     and every j in 0..entries.size {
       every i in 0..j {
@@ -80,8 +82,8 @@ pub spec fn are_written(
     }
 }
 
-// Returns each decision by the position of its reply.
-pub fn parse(file: Str, comments: [Comment]) -> Map<Size, Decision> {
+// Returns each instruction by the position of its reply.
+pub fn parse(file: Str, comments: [Comment]) -> Map<Size, Instruction> {
   claim if succeeds { rules.are_possible(result, comments) }
 
   resolve(entries_in(file), comments)
@@ -126,12 +128,12 @@ fn column_named(name: Str, header: [Text], line_number: Int) -> Size {
   column
 }
 
-pub fn resolve(entries: [Entry], comments: [Comment]) -> Map<Size, Decision> {
+pub fn resolve(entries: [Entry], comments: [Comment]) -> Map<Size, Instruction> {
   claim if succeeds { rules.are_possible(result, comments) }
   claim if succeeds { are_written(result, entries, comments) }
 
   // Rows that could all be true are never refused, or read as anything else.
-  claim every meant: Map<Size, Decision> {
+  claim every meant: Map<Size, Instruction> {
     if comments.all_distinct(comment => comment.id)
         and rules.are_possible(meant, comments)
         and are_written(meant, entries, comments) {
@@ -140,27 +142,27 @@ pub fn resolve(entries: [Entry], comments: [Comment]) -> Map<Size, Decision> {
   }
 
   positions = index_by_id(comments)
-  var decisions = Map<Size, Decision>()
+  var instructions = Map<Size, Instruction>()
   for index, entry in entries {
-    invariant rules.are_possible(decisions, comments)
-    invariant are_written(decisions, entries[..index], comments)
-    invariant every at, _ in decisions { positions.get(comments[at].id) == at }
+    invariant rules.are_possible(instructions, comments)
+    invariant are_written(instructions, entries[..index], comments)
+    invariant every at, _ in instructions { positions.get(comments[at].id) == at }
 
     if entry.parent.is_empty() { continue }
     line_number = entry.line_number
 
-    (at, decision) = decision_in(entry, positions, comments) catch problem {
+    (at, instruction) = instruction_in(entry, positions, comments) catch problem {
       fail InvalidRow { line_number, problem }
     }
 
-    if decisions.has(at) {
+    if instructions.has(at) {
       fail InvalidRow { line_number, problem: :already_decided(comments[at].id) }
     }
 
-    decisions[at] = decision
+    instructions[at] = instruction
   }
 
-  decisions
+  instructions
 }
 
 spec fn is_index_of(positions: Map<Int, Size>, comments: [Comment]) -> Bool {
@@ -176,22 +178,24 @@ fn index_by_id(comments: [Comment]) -> Map<Int, Size> {
   positions
 }
 
-// Returns the position of an entry's reply, and what was decided about it.
-fn decision_in(entry: Entry, positions: Map<Int, Size>, comments: [Comment]) -> (Size, Decision) {
+// Returns the position of an entry's reply, and what's to be done with it.
+fn instruction_in(
+  entry: Entry,
+  positions: Map<Int, Size>,
+  comments: [Comment],
+) -> (Size, Instruction) {
   proved require is_index_of(positions, comments)
   claim if succeeds {
     entry.says(result.0, result.1, comments)
       and positions.get(comments[result.0].id) == result.0
-      and rules.is_reply(comments[result.0])
-      and rules.is_possible(result.1, comments, comments[result.0])
+      and rules.can_follow(result.1, comments, comments[result.0])
   }
 
   claim every at: Size {
-    every meant: Decision {
+    every meant: Instruction {
       if comments.all_distinct(comment => comment.id)
           and entry.says(at, meant, comments)
-          and rules.is_reply(comments[at])
-          and rules.is_possible(meant, comments, comments[at]) {
+          and rules.can_follow(meant, comments, comments[at]) {
         succeeds and result == (at, meant)
       }
     }
@@ -201,14 +205,15 @@ fn decision_in(entry: Entry, positions: Map<Int, Size>, comments: [Comment]) -> 
   reply_at = positions.get(reply_id) else fail Problem.unknown_id(reply_id)
   reply = comments[reply_at]
   if record.readings(reply.text).is_empty() { fail Problem.not_a_reply(reply_id) }
-  if entry.parent == "lost" { return (reply_at, :lost) }
+  if entry.parent == "lost" { return (reply_at, :exactly(:lost)) }
+  if entry.parent == "latest" { return (reply_at, :latest) }
 
   parent_id = id_in(entry.parent) else fail Problem.bad_parent(entry.parent)
   parent_at = positions.get(parent_id) else fail Problem.unknown_id(parent_id)
   parent = comments[parent_at]
   if parent.answer != reply.answer { fail Problem.other_answer(reply_id, parent_id) }
   if parent.posted >= reply.posted { fail Problem.not_earlier(reply_id, parent_id) }
-  (reply_at, :answered(parent_at))
+  (reply_at, :exactly(:answered(parent_at)))
 }
 
 // An id has one spelling, which is the one that's printed.

@@ -5,7 +5,7 @@ fn said(id: Int, at: Int, text: Str, answer: Int = 1) -> Comment {
 }
 
 // Neither the ids nor the positions are in order of time.
-fn read(file: Str) -> Map<Size, Decision> {
+fn read(file: Str) -> Map<Size, Instruction> {
   parse(file, [
     said(4, 2, "回复 甲：「问」答"),
     said(9, 1, "问"),
@@ -21,8 +21,10 @@ fn refusal(file: Str) -> Text {
 }
 
 test "a row decides its reply" {
-  expect read("reply,parent\n4,9\n-2,lost") == Map.of_pairs([(0, :answered(1)), (2, :lost)])
-  expect read("reply,parent\n-2,4\n") == Map.of_pairs([(2, :answered(0))])
+  expect read("reply,parent\n4,9\n-2,lost")
+    == Map.of_pairs([(0, :exactly(:answered(1))), (2, :exactly(:lost))])
+  expect read("reply,parent\n-2,4\n") == Map.of_pairs([(2, :exactly(:answered(0)))])
+  expect read("reply,parent\n4,latest\n") == Map.of_pairs([(0, :latest)])
   expect read("reply,parent\n").is_empty()
 }
 
@@ -47,12 +49,18 @@ test "a row that can't be true is refused, with what's wrong" {
   (row, reason) = each(
     (",9", `the reply has to be an id, not ""`),
     ("lost,9", "the reply has to be an id, not lost"),
-    ("4,Lost", "the parent has to be an id, lost or empty, not Lost"),
-    ("4, ", `the parent has to be an id, lost or empty, not " "`),
+    ("latest,latest", "the reply has to be an id, not latest"),
+    ("4,Lost", "the parent has to be an id, lost, latest or empty, not Lost"),
+    ("4,Latest", "the parent has to be an id, lost, latest or empty, not Latest"),
+    ("4,latest ", `the parent has to be an id, lost, latest or empty, not "latest "`),
+    ("4, ", `the parent has to be an id, lost, latest or empty, not " "`),
     ("99,lost", "there's no comment 99 in the export"),
+    ("99,latest", "there's no comment 99 in the export"),
     ("4,99", "there's no comment 99 in the export"),
     ("3,9", "comment 3 isn't a reply"),
     ("3,lost", "comment 3 isn't a reply"),
+    ("3,latest", "comment 3 isn't a reply"),
+    ("-2,latest", "an earlier row already decided reply -2"),
     ("-2,lost", "an earlier row already decided reply -2"),
     ("-2,9", "an earlier row already decided reply -2"),
     ("4,5", "comment 5 isn't under the same answer as reply 4"),

@@ -8,7 +8,7 @@ import ./comparison
 import ./decisions
 import ./nicknames { Nicknames }
 import ./outline
-import ./parents { Decision }
+import ./parents { Instruction }
 import ./rows
 import ./rules
 import ./trees
@@ -53,7 +53,7 @@ fn read_nicknames(file: cli.File) -> Nicknames {
   }
 }
 
-fn read_decisions(given: cli.File?, archive: Archive) -> Map<Size, Decision> {
+fn read_decisions(given: cli.File?, archive: Archive) -> Map<Size, Instruction> {
   claim if succeeds { rules.are_possible(result, archive.comments) }
 
   file = given else return Map()
@@ -72,7 +72,7 @@ fn print(output: Str) {
 fn print_trees(
   archive: Archive,
   nicknames: Nicknames,
-  decided: Map<Size, Decision>,
+  decided: Map<Size, Instruction>,
   options: TreeOptions,
 ) -> u8 {
   proved require rules.are_possible(decided, archive.comments)
@@ -97,7 +97,7 @@ fn print_trees(
   0
 }
 
-fn print_doubts(archive: Archive, nicknames: Nicknames, decided: Map<Size, Decision>) -> u8 {
+fn print_doubts(archive: Archive, nicknames: Nicknames, decided: Map<Size, Instruction>) -> u8 {
   proved require rules.are_possible(decided, archive.comments)
   spec rebuilt = trees.rebuild(archive, nicknames, decided)
   claim if succeeds {

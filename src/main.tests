@@ -444,8 +444,9 @@ test "a bad decisions file is refused by name, and nothing is printed" with scen
       == refusal("decisions: line 3: comment 6 isn't earlier than reply 7")
     expect run_deciding("trees", "reply,parent\n5,\"4\n")
       == refusal("decisions: line 2: a quote isn't closed")
-    expect run_deciding("trees", "reply,parent\n5,\"4\n\u{1b}\"\n")
-      == refusal(`decisions: line 2: the parent has to be an id, lost or empty, not "4\x0a\x1b"`)
+    expect run_deciding("trees", "reply,parent\n5,\"4\n\u{1b}\"\n") == refusal(
+      `decisions: line 2: the parent has to be an id, lost, latest or empty, not "4\x0a\x1b"`
+    )
     expect run_command("trees comments nicknames --decisions lost")
       == refusal(`"lost": no such file or folder`)
     write_file("bad", [0xba, 0xc3])

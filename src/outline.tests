@@ -48,7 +48,10 @@ test "a decided reply is marked, and takes its branch with it" {
     List.filled_by(records.size, at => Comment { ..said(at + 1, records[at]), posted: minute(at) })
 
   names = Nicknames.parse(nicknames_table)
-  nodes = trees.rebuild(Archive(thread), names, Map.of_pairs([(2, :answered(1)), (5, :lost)]))
+  nodes = trees.rebuild(Archive(thread), names, Map.of_pairs([
+    (2, :exactly(:answered(1))),
+    (5, :exactly(:lost)),
+  ]))
   expect render(nodes, thread, names).lines() == [
     "answer 1",
     "  #1 甲: 问",

@@ -14,6 +14,9 @@ pub type Doubt =
 // What an archivist says that a reply answered.
 pub type Decision = answered(at: Size) | lost
 
+// What an archivist writes: a decision, or to take the reply's most recent candidate.
+pub type Instruction = exactly(Decision) | latest
+
 // Comments are given by their positions in the archive. A decided reply keeps the doubt and the
 // candidates that it had. If its parent had been found, that's the one candidate, with no doubt.
 pub type Parent =
@@ -93,6 +96,24 @@ fn choose(archive: Archive, nicknames: Nicknames, reply_at: Size, readings: [Rea
   }
 
   Reply { reading: readings[first.reading_at], parent }
+}
+
+// What an instruction comes to for a reply. If it's none, the reply stays as it is.
+pub fn decision_from(
+  instruction: Instruction,
+  finding: Parent,
+  comments: [Comment],
+  stored: Comment,
+) -> Decision? {
+  claim rules.comes_to(instruction, result, finding, comments, stored)
+
+  if instruction is :exactly(decision) { return decision }
+
+  // A candidate may have the reply's own timestamp, but a parent may not.
+  (_, candidates) = finding.doubt_and_candidates()
+  earlier = candidates.filter(at => comments[at].posted < stored.posted)
+  latest = try earlier.max_by(at => (comments[at].posted, comments[at].id))
+  :answered(latest)
 }
 
 // Settles a reply that was recovered from `stored`.

@@ -145,3 +145,27 @@ test "if the decided parent is lost or was edited, the shortest quotation is tak
   thread = [said("u1", 1, "改了"), said("u1", 2, "好」的"), said("u2", 3, "回复 甲：「好」的」呢")]
   expect decide_last(thread, each(:answered(0), :lost)).reading.words == "的」呢"
 }
+
+fn latest_for_last(thread: List<Comment>) -> Decision? {
+  finding = parent_of_last(thread) else panic("the last comment isn't a reply")
+  decision_from(:latest, finding, thread, thread[thread.size - 1])
+}
+
+fn agreed(id: Int, at: Int) -> Comment { Comment { ..said("u1", at, "同意"), id } }
+
+test "latest goes by time, and then by the highest id, wherever they are in the export" {
+  expect latest_for_last([agreed(30, 1), agreed(10, 3), agreed(20, 2), reply_at(4)]) == :answered(1)
+  expect latest_for_last([agreed(-9, 2), agreed(10, 2), agreed(9, 2), agreed(30, 1), reply_at(4)])
+    == :answered(1)
+}
+
+test "latest takes only a candidate, however recent another comment is" {
+  expect latest_for_last([agreed(1, 1), said("u2", 2, "同意"), reply_at(3)]) == :answered(0)
+  expect latest_for_last([said("u1", 2, "反对"), reply_at(3)]) is none
+}
+
+test "latest passes over a candidate with the reply's own timestamp" {
+  expect latest_for_last([agreed(1, 1), agreed(2, 2), agreed(9, 3), reply_at(3)]) == :answered(1)
+  expect latest_for_last([agreed(9, 3), reply_at(3)]) is none
+  expect latest_for_last([agreed(8, 3), agreed(9, 3), reply_at(3)]) is none
+}

@@ -2,7 +2,7 @@
 import ./archive { quotes }
 import ./comments { Comment }
 import ./nicknames { Nicknames }
-import ./parents { Decision, Doubt, Parent, Reply }
+import ./parents { Decision, Doubt, Instruction, Parent, Reply }
 import ./record { Reading }
 
 // Whether `recovered` is all that it should be for the comment at `reply_at`, with no decision.
@@ -72,15 +72,48 @@ pub spec fn is_possible(decision: Decision, comments: [Comment], stored: Comment
   if decision is :answered(at) { could_be_parent(at, comments, stored) }
 }
 
-// Whether each decision is about a reply, by its position, and could be true of it.
-pub spec fn are_possible(decisions: Map<Size, Decision>, comments: [Comment]) -> Bool {
-  every at, decision in decisions {
-    at < comments.size and is_reply(comments[at]) and is_possible(decision, comments, comments[at])
+// Whether an instruction is about a reply, and any decision in it could be true of that reply.
+pub spec fn can_follow(instruction: Instruction, comments: [Comment], stored: Comment) -> Bool {
+  is_reply(stored)
+    and if instruction is :exactly(decision) { is_possible(decision, comments, stored) }
+}
+
+// The same for each of these, which are given by the positions of their replies.
+pub spec fn are_possible(instructions: Map<Size, Instruction>, comments: [Comment]) -> Bool {
+  every at, instruction in instructions {
+    at < comments.size and can_follow(instruction, comments, comments[at])
   }
 }
 
 pub spec fn is_reply(stored: Comment) -> Bool {
   any reading: Reading { reading.is_reading_of(stored.text) }
+}
+
+// A decision is taken as it's written. `latest` comes to the most recent of the candidates that are
+// earlier than the reply, and then the highest id. It comes to nothing only if there are none.
+pub spec fn comes_to(
+  instruction: Instruction,
+  outcome: Decision?,
+  finding: Parent,
+  comments: [Comment],
+  stored: Comment,
+) -> Bool {
+  if instruction is :exactly(decision) { return outcome == decision }
+  match outcome {
+    some(:answered(at)) => at < comments.size
+      and names(finding, at)
+      and comments[at].posted < stored.posted
+      and every other_at, other in comments {
+        if names(finding, other_at) and other.posted < stored.posted {
+          other.posted < comments[at].posted
+            or other.posted == comments[at].posted and other.id <= comments[at].id
+        }
+      }
+    some(:lost) => false
+    none => every at, comment in comments {
+      not names(finding, at) or comment.posted >= stored.posted
+    }
+  }
 }
 
 // A decision never passes for a finding: the reply is marked as decided, and still says what was

@@ -2,7 +2,7 @@
 import ./archive { Archive }
 import ./comments { Comment }
 import ./nicknames { Nicknames }
-import ./parents { Decision, Reply }
+import ./parents { Decision, Instruction, Reply }
 import ./rules
 import ./walk { Place, hangs_from }
 
@@ -18,6 +18,19 @@ pub spec fn Node.decision(self) -> Decision? {
   if @reply?.parent is some(:decided(decision, _, _)) { decision } else { none }
 }
 
+// Whether a node has just the decision that its instruction comes to, and none without one.
+spec fn Node.follows(
+  self,
+  instruction: Instruction?,
+  recovered: Reply?,
+  comments: [Comment],
+) -> Bool {
+  given = instruction else return @decision() is none
+  @at < comments.size
+    and recovered is some(finding)
+    and rules.comes_to(given, @decision(), finding.parent, comments, comments[@at])
+}
+
 spec fn places_of(nodes: [Node]) -> [Place] {
   nodes.map(node => Place { at: node.at, depth: node.depth })
 }
@@ -27,12 +40,13 @@ spec fn places_of(nodes: [Node]) -> [Place] {
 pub fn rebuild(
   archive: Archive,
   nicknames: Nicknames,
-  decisions: Map<Size, Decision> = Map(),
+  instructions: Map<Size, Instruction> = Map(),
 ) -> List<Node> {
-  proved require rules.are_possible(decisions, archive.comments)
+  proved require rules.are_possible(instructions, archive.comments)
   claim every node in result { node.is_faithful(archive.comments) }
   claim every node in result {
-    decisions.has(node.at) or rules.is_recovered(node.reply, archive.comments, nicknames, node.at)
+    node.decision() is not none
+      or rules.is_recovered(node.reply, archive.comments, nicknames, node.at)
   }
 
   // A decision changes its own reply, and no other.
@@ -40,13 +54,19 @@ pub fn rebuild(
     is_settled(
       node.reply,
       parents.recover(archive, nicknames, node.at),
-      decisions.get(node.at),
+      node.decision(),
       archive.comments,
       archive.comments[node.at],
     )
   }
 
-  claim every node in result { node.decision() == decisions.get(node.at) }
+  claim every node in result {
+    node.follows(
+      instructions.get(node.at),
+      parents.recover(archive, nicknames, node.at),
+      archive.comments,
+    )
+  }
 
   // Every comment appears exactly once.
   claim every at in 0..archive.comments.size { result.count(node => node.at == at) == 1 }
@@ -59,7 +79,7 @@ pub fn rebuild(
   }
 
   comments = archive.comments
-  var replies = List.filled_by(comments.size, at => settle(archive, nicknames, decisions, at))
+  var replies = List.filled_by(comments.size, at => settle(archive, nicknames, instructions, at))
   var order: List<Size> = List.filled_by(comments.size, at => at)
   order.sort_by(at => (comments[at].answer, comments[at].posted, comments[at].id))
 
@@ -107,14 +127,17 @@ spec fn is_settled(
 fn settle(
   archive: Archive,
   nicknames: Nicknames,
-  decisions: Map<Size, Decision>,
+  instructions: Map<Size, Instruction>,
   at: Size,
 ) -> Reply? {
-  proved require rules.are_possible(decisions, archive.comments)
+  proved require rules.are_possible(instructions, archive.comments)
 
   recovered = try parents.recover(archive, nicknames, at)
-  decision = decisions.get(at) else return recovered
-  parents.decide(recovered, decision, archive.comments, archive.comments[at])
+  instruction = instructions.get(at) else return recovered
+  stored = archive.comments[at]
+  decision = parents.decision_from(instruction, recovered.parent, archive.comments, stored)
+    else return recovered
+  parents.decide(recovered, decision, archive.comments, stored)
 }
 
 // The comment that a reply goes under, whether it was found or decided.

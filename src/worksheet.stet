@@ -5,7 +5,7 @@ import ./comments { Comment }
 import ./decisions { Entry }
 import ./nicknames { Nicknames }
 import ./outline { escaped }
-import ./parents { Decision, Parent }
+import ./parents { Instruction, Parent }
 import ./rules
 import ./trees { Node }
 
@@ -24,7 +24,7 @@ pub data Row {
 // Whether a row is for this reply, which wasn't simply found, and has its decision if there is one.
 spec fn Row.is_for(self, node: Node, comments: [Comment]) -> Bool {
   decisions.is_id_of(@reply, node.at, comments) and match node.reply?.parent {
-    some(:decided(decision, _, _)) => decisions.spells(@parent, decision, comments)
+    some(:decided(decision, _, _)) => decisions.spells(@parent, :exactly(decision), comments)
     some(:uncertain(_, _)) => @parent.is_empty()
     some(:found(_)) | none => false
   }
@@ -91,37 +91,47 @@ fn decision_cell(parent: Parent, comments: [Comment]) -> Text {
 }
 
 // If the worksheet's cells come back unedited, they're read as the decisions that it was made with.
+// In `made`, each `latest` has become the decision that it came to, or is gone if it came to none.
 pub proof fn reads_back(
   archive: Archive,
   nicknames: Nicknames,
-  decided: Map<Size, Decision>,
+  given: Map<Size, Instruction>,
+  made: Map<Size, Instruction>,
   entries: [Entry],
 ) {
-  nodes = trees.rebuild(archive, nicknames, decided)
+  nodes = trees.rebuild(archive, nicknames, given)
   sheet = rows(nodes, archive.comments)
 
   require archive.comments.all_distinct(comment => comment.id)
-  require rules.are_possible(decided, archive.comments)
+  require rules.are_possible(given, archive.comments)
+  require every at, _ in made { at < archive.comments.size }
+  require every node in nodes {
+    match node.decision() {
+      some(decision) => made.get(node.at) == :exactly(decision)
+      none => not made.has(node.at)
+    }
+  }
+
   require entries.size == sheet.size and every at, entry in entries {
     entry.reply == sheet[at].reply and entry.parent == sheet[at].parent
   }
 
-  claim (some(decisions.resolve(entries, archive.comments)) catch _ { none }) == some(decided)
+  claim (some(decisions.resolve(entries, archive.comments)) catch _ { none }) == some(made)
 
   comments = archive.comments
   prove every at in 0..comments.size {
     any node in nodes { node.at == at }
   }
 
-  prove every at, _ in decided {
+  prove every at, _ in made {
     any node in nodes { node.at == at }
   }
 
-  prove every at, decision in decided {
-    any entry in entries { entry.says(at, decision, comments) }
+  prove every at, instruction in made {
+    any entry in entries { entry.says(at, instruction, comments) }
   }
 
   prove every entry in entries {
-    entry.parent.is_empty() or any at, decision in decided { entry.says(at, decision, comments) }
+    entry.parent.is_empty() or any at, instruction in made { entry.says(at, instruction, comments) }
   }
 }
