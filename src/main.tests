@@ -312,6 +312,10 @@ fn with_thread(posts: [(Int, Str, Int, Str)], scene: fn()) {
     export.push(posted(at + 1, author, "2015-06-01T10:{minutes.zero_pad(2)}:00Z", text, answer))
   }
 
+  with_lettered_authors(export, scene)
+}
+
+fn with_lettered_authors(export: [Text], scene: fn()) {
   with_sample(() => {
     write_file("comments", export.join("\n"))
     write_file("nicknames", three_authors.replace("u1", "a").replace("u2", "b").replace("u3", "c"))
@@ -532,5 +536,184 @@ test "whatever a decided reply says, its worksheet can be given back" (
     expect sheet.exit_code == 0
     expect run_deciding("doubts", sheet.stdout) == sheet
     expect run_deciding("trees --json", sheet.stdout) == run_deciding("trees --json", decided)
+  })
+}
+
+test "latest takes each reply's most recent candidate, beside rows that give an id" with scenarios {
+  thread: List<(Int, Str, Int, Str)> = [
+    (1, "a", 0, "同意"),
+    (1, "a", 1, "同意"),
+    (1, "b", 2, "回复 甲：「同意」怎么又说一遍？"),
+    (1, "a", 3, "回复 乙：「回复 甲：「同意」怎么又说一遍？」手滑了"),
+    (1, "a", 4, "同意"),
+    (1, "c", 5, `回复 甲:"同意" 第三遍了`),
+    (1, "c", 6, "回复 甲：「同意」我说的是第一条"),
+  ]
+
+  with_thread(thread, () => {
+    expect run_deciding("trees", "reply,parent\n3,latest\n6,latest\n7,1\n") == printed([
+      "answer 1",
+      "  #1 甲: 同意",
+      "    #7 丙 → #1 (decided; #1, #2, #5 fit equally well): 我说的是第一条",
+      "  #2 甲: 同意",
+      "    #3 乙 → #2 (decided; #1, #2 fit equally well): 怎么又说一遍？",
+      "      #4 甲 → #3: 手滑了",
+      "  #5 甲: 同意",
+      "    #6 丙 → #5 (decided; #1, #2, #5 fit equally well): 第三遍了",
+    ])
+  })
+}
+
+test "latest goes by the time, and not by the id or how the time is written" with scenarios {
+  export = [
+    posted(9, "a", "2015-06-01T18:00:00+08:00", "谢谢"),
+    posted(4, "a", "2015-06-01T10:05:00Z", "谢谢"),
+    posted(7, "a", "2015-06-01T10:02:00Z", "谢谢"),
+    posted(12, "b", "2015-06-01T10:06:00Z", "回复 甲：「谢谢」不客气"),
+  ]
+
+  with_lettered_authors(export, () => {
+    expect run_deciding("trees --json", "reply,parent\n12,latest\n") == printed([
+      `{"id":9,"answer":1,"author":"a","kind":"comment","pasted":"","words":"谢谢"}`,
+      `{"id":7,"answer":1,"author":"a","kind":"comment","pasted":"","words":"谢谢"}`,
+      `{"id":4,"answer":1,"author":"a","kind":"comment","pasted":"","words":"谢谢"}`,
+      `{"id":12,"answer":1,"author":"b","kind":"decided","parent":4,"doubt":"tie",`
+        + `"candidates":[4,7,9],"pasted":"回复 甲：「谢谢」","words":"不客气"}`,
+    ])
+  })
+}
+
+test "latest takes the highest id of those that share the most recent time" with scenarios {
+  export = [
+    posted(30, "a", "2015-06-01T10:00:00Z", "+1"),
+    posted(10, "a", "2015-06-01T10:01:00Z", "+1"),
+    posted(9, "a", "2015-06-01T18:01:00+08:00", "+1"),
+    posted(31, "b", "2015-06-01T10:02:00Z", "回复 甲：「+1」别刷了"),
+  ]
+
+  with_lettered_authors(export, () => {
+    expect run_deciding("trees", "reply,parent\n31,latest\n") == printed([
+      "answer 1",
+      "  #30 甲: +1",
+      "  #9 甲: +1",
+      "  #10 甲: +1",
+      "    #31 乙 → #10 (decided; #9, #10, #30 fit equally well): 别刷了",
+    ])
+  })
+}
+
+test "latest cuts after its own candidate's quotation, though another is shorter" with scenarios {
+  with_thread(
+    [(1, "a", 0, "好"), (1, "a", 1, "好」就是好"), (1, "b", 2, "回复 甲：「好」就是好」哪里好？")],
+    () => {
+      expect run_deciding("trees --json", "reply,parent\n3,latest\n") == printed([
+        `{"id":1,"answer":1,"author":"a","kind":"comment","pasted":"","words":"好"}`,
+        `{"id":2,"answer":1,"author":"a","kind":"comment","pasted":"","words":"好」就是好"}`,
+        `{"id":3,"answer":1,"author":"b","kind":"decided","parent":2,"doubt":"tie",`
+          + `"candidates":[1,2],"pasted":"回复 甲：「好」就是好」","words":"哪里好？"}`,
+      ])
+    },
+  )
+}
+
+// Reply 2 has a parent, 4 and 6 have the wrong nickname, and 5 has no candidates.
+fn with_no_ties(scene: fn()) {
+  with_thread(
+    [
+      (1, "a", 0, "同意"),
+      (1, "b", 1, "回复 甲：「同意」哪一点？"),
+      (1, "c", 2, "同意"),
+      (1, "b", 3, "回复 丁：「同意」你也是？"),
+      (1, "c", 4, "回复 乙：「这条删了」别删啊"),
+      (1, "a", 5, "回复 丁：「同意」好"),
+    ],
+    scene,
+  )
+}
+
+test "latest settles a reply that isn't a tie, unless it has no candidates" with scenarios {
+  with_no_ties(() => {
+    expect run_deciding("trees", "reply,parent\n2,latest\n4,latest\n5,latest\n") == printed([
+      "answer 1",
+      "  #1 甲: 同意",
+      "    #2 乙 → #1 (decided; #1 fits): 哪一点？",
+      "  #3 丙: 同意",
+      "    #4 乙 → #3 (decided; #1, #3 fit, but not their authors' nicknames): 你也是？",
+      "  #5 丙 → uncertain (no comment fits): 回复 乙：「这条删了」别删啊",
+      "  #6 甲 → uncertain (#1, #3 fit, but not their authors' nicknames): 回复 丁：「同意」好",
+    ])
+  })
+}
+
+test "the worksheet shows the id that latest came to, if any" with scenarios {
+  with_no_ties(() => {
+    expect run_deciding("doubts", "reply,parent\n2,latest\n4,latest\n5,latest\n6,lost\n")
+      == printed([
+        sheet_header,
+        "2,1,,1,回复 甲：「同意」哪一点？,#1 同意",
+        "4,3,wrong_nickname,1 3,回复 丁：「同意」你也是？,#1 同意 | #3 同意",
+        "5,,no_match,,回复 乙：「这条删了」别删啊,",
+        "6,lost,wrong_nickname,1 3,回复 丁：「同意」好,#1 同意 | #3 同意",
+      ])
+  })
+}
+
+test "a row with latest is checked, even if it comes to nothing" with scenarios {
+  command = each("trees", "doubts")
+  with_no_ties(() => {
+    expect run_deciding(command, "reply,parent\n4,latest\n5,latest\n5,lost\n")
+      == refusal("decisions: line 4: an earlier row already decided reply 5")
+    expect run_deciding(command, "reply,parent\n4,latest\n6,Latest\n")
+      == refusal("decisions: line 3: the parent has to be an id, lost, latest or empty, not Latest")
+  })
+}
+
+test "latest never puts a reply under a comment with its own timestamp" with scenarios {
+  reply = "回复 甲：「同意」好"
+  thread: List<(Int, Str, Int, Str)> = [
+    (1, "a", 0, "同意"),
+    (1, "a", 1, "同意"),
+    (1, "b", 1, reply),
+    (2, "a", 2, "同意"),
+    (2, "b", 2, reply),
+  ]
+
+  with_thread(thread, () => {
+    decided = "reply,parent\n3,latest\n5,latest\n"
+    outline = printed([
+      "answer 1",
+      "  #1 甲: 同意",
+      "    #3 乙 → #1 (decided; #1, #2 fit equally well): 好",
+      "  #2 甲: 同意",
+      "answer 2",
+      "  #4 甲: 同意",
+      "  #5 乙 → uncertain (#4 fits, but has the same time): {reply}",
+    ])
+    sheet = printed([
+      sheet_header,
+      "3,1,tie,1 2,{reply},#1 同意 | #2 同意",
+      "5,,same_time,4,{reply},#4 同意",
+    ])
+    expect run_deciding("trees", decided) == outline
+    expect run_deciding("doubts", decided) == sheet
+    expect run_deciding("trees", sheet.stdout) == outline
+  })
+}
+
+test "a newer export can't move what latest came to in a worksheet" with scenarios {
+  reply = "回复 甲：「同意」好"
+  export = [
+    posted(1, "u1", "2015-06-01T10:00:00Z", "同意"),
+    posted(3, "u2", "2015-06-01T10:02:00Z", reply),
+  ]
+
+  with_export(export, () => {
+    sheet = run_deciding("doubts", "reply,parent\n3,latest\n").stdout
+    write_file(
+      "comments",
+      export.join("\n") + "\n" + posted(2, "u1", "2015-06-01T10:01:00Z", "同意"),
+    )
+    expect run_deciding("doubts", sheet)
+      == printed([sheet_header, "3,1,tie,1 2,{reply},#1 同意 | #2 同意"])
   })
 }
