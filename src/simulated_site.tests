@@ -342,6 +342,29 @@ fn Export.cell_for(self, decision: Decision?) -> Text {
   }
 }
 
+fn Export.expected_candidates(self, reply_at: Size) -> List<Size> {
+  match @expected_parent(reply_at) {
+    some(:found(at)) => [at]
+    some(:uncertain(_, candidates)) => candidates
+    else => []
+  }
+}
+
+// The candidate that could be the parent, and that no other such candidate comes after.
+fn Export.expected_latest(self, reply_at: Size) -> Size? {
+  times = @posts.map(post => post.comment.posted)
+  possible = @expected_candidates(reply_at).filter(at => times[at] != times[reply_at])
+  for at in possible {
+    is_beaten = possible.any(other => {
+      times[other] > times[at] or times[other] == times[at] and @ids[other] > @ids[at]
+    })
+
+    if not is_beaten { return at }
+  }
+
+  none
+}
+
 // Checks the words of a decided reply.
 fn Export.check_cut(self, reply_at: Size, decision: Decision, words: Str) {
   reply = @posts[reply_at].comment
@@ -359,10 +382,19 @@ fn Export.check_cut(self, reply_at: Size, decision: Decision, words: Str) {
 }
 
 // Checks the trees and the worksheet with some decisions, and returns the doubts that were settled.
-fn Export.check_decisions(self, seed: u32) -> List<Doubt?> {
+// The replies at the positions in `guessed` get `latest`.
+fn Export.check_decisions(self, seed: u32, guessed: [Size] = []) -> List<Doubt?> {
   var rng = random.new(seed), file = "reply,parent\n"
-  decided = @some_decisions(edit rng)
-  for at, id in @ids { file.add("{id},{@cell_for(decided.get(at))}\n") }
+  var decided = @some_decisions(edit rng)
+  for at in guessed {
+    _ = decided.swap_remove(at)
+    if @expected_latest(at) is some(latest) { decided[at] = :answered(latest) }
+  }
+
+  for at, id in @ids {
+    cell: Text = if guessed.has(at) { "latest" } else { @cell_for(decided.get(at)) }
+    file.add("{id},{cell}\n")
+  }
 
   (comments, nicknames) = (@comments(), Nicknames(@rows))
   archive = Archive(comments)
@@ -425,4 +457,49 @@ test "decisions on busy sites settle every kind of doubt, and overrule found par
 
   for doubt in Doubt.all { expect settled.count(each => each == doubt) >= 10 }
   expect settled.count(each => each is none) >= 10
+}
+
+// About two replies in three.
+fn Export.some_replies(self, edit rng: random.Rng) -> List<Size> {
+  var replies = List<Size>()
+  for at, post in @posts {
+    if post.truth is not none and rng.below(3) > 0 { replies.push(at) }
+  }
+
+  replies
+}
+
+test "latest does what the model's most recent candidate would, among other decisions" (
+  events: Events,
+  seed: u32,
+) {
+  set_time_limit(120s)
+  var rng = random.new(seed)
+  export = Export(events, seed)
+  _ = export.check_decisions(seed, export.some_replies(edit rng))
+}
+
+test "latest on busy sites meets every kind of doubt, and candidates that share a time" {
+  set_time_limit(120s)
+  var rng = random.new(3), doubts = List<Doubt?>(), passed_over = 0, chosen_by_id = 0
+  for seed in 0..100 {
+    export = Export(List.filled_by(25, _ => random_event(edit rng)), u32(seed))
+    guessed = export.some_replies(edit rng)
+    _ = export.check_decisions(u32(seed), guessed)
+
+    for at in guessed {
+      doubts.push(
+        if export.expected_parent(at) is some(:uncertain(doubt, _)) { doubt } else { none }
+      )
+      latest = export.expected_latest(at) else continue
+      times = export.expected_candidates(at).map(each => export.posts[each].comment.posted)
+      if times.has(export.posts[at].comment.posted) { passed_over += 1 }
+      if times.count(time => time == export.posts[latest].comment.posted) > 1 { chosen_by_id += 1 }
+    }
+  }
+
+  for doubt in Doubt.all { expect doubts.count(each => each == doubt) >= 10 }
+  expect doubts.count(each => each is none) >= 10
+  expect passed_over >= 5
+  expect chosen_by_id >= 5
 }
