@@ -103,6 +103,22 @@ def check_decisions(site):
     assert run("trees", "--json", "--decisions", "worksheet") == (0, decided)
 
 
+def check_latest(site):
+    """Gives every reply `latest`, which has to do just what its last candidate's id does."""
+    write_export(site)
+    code, lines = run("trees", "--json")
+    replies = [row for row in map(json.loads, lines) if row["kind"] != "comment"]
+    assert code == 0 and any(row["kind"] == "uncertain" for row in replies)
+
+    # On these sites, a later comment has a higher id.
+    ids = (f"{row['id']},{max(row.get('candidates') or [row['parent']])}\n" for row in replies)
+    Path("ids").write_text("reply,parent\n" + "".join(ids))
+    Path("latest").write_text("reply,parent\n" + "".join(f"{row['id']},latest\n" for row in replies))
+    for command in [("trees", "--json"), ("doubts",)]:
+        code, lines = run(*command, "--decisions", "ids")
+        assert code == 0 and run(*command, "--decisions", "latest") == (0, lines)
+
+
 def busy_site(size):
     site, threads = Site(authors=1000), {}
     for _ in range(size):
@@ -146,3 +162,4 @@ assert check(everyone_agrees(2000 * SCALE), readers_differ=False) == 0
 assert check(popular_comment(50_000 * SCALE), readers_differ=False) == 0
 check_decisions(busy_site(50_000 * SCALE))
 check_decisions(popular_comment(25_000 * SCALE))
+check_latest(busy_site(50_000 * SCALE))
