@@ -14,21 +14,10 @@ pub spec fn Node.is_faithful(self, comments: [Comment]) -> Bool {
     and if @reply is some(reply) { rules.is_faithful(reply, comments, comments[@at]) }
 }
 
-pub spec fn Node.decision(self) -> Decision? {
-  if @reply?.parent is some(:decided(decision, _, _)) { decision } else { none }
-}
+pub spec fn Node.decision(self) -> Decision? { decision_of(@reply) }
 
-// Whether a node has just the decision that its instruction comes to, and none without one.
-spec fn Node.follows(
-  self,
-  instruction: Instruction?,
-  recovered: Reply?,
-  comments: [Comment],
-) -> Bool {
-  given = instruction else return @decision() is none
-  @at < comments.size
-    and recovered is some(finding)
-    and rules.comes_to(given, @decision(), finding.parent, comments, comments[@at])
+spec fn decision_of(reply: Reply?) -> Decision? {
+  if reply?.parent is some(:decided(decision, _, _)) { decision } else { none }
 }
 
 spec fn places_of(nodes: [Node]) -> [Place] {
@@ -61,10 +50,12 @@ pub fn rebuild(
   }
 
   claim every node in result {
-    node.follows(
-      instructions.get(node.at),
+    follows(
+      node.decision(),
       parents.recover(archive, nicknames, node.at),
+      instructions.get(node.at),
       archive.comments,
+      archive.comments[node.at],
     )
   }
 
@@ -124,13 +115,32 @@ spec fn is_settled(
     and rules.is_decided(reply, finding.parent, made, comments, stored)
 }
 
+// Whether a decision is just what an instruction comes to. There's none without one.
+spec fn follows(
+  decision: Decision?,
+  recovered: Reply?,
+  instruction: Instruction?,
+  comments: [Comment],
+  stored: Comment,
+) -> Bool {
+  given = instruction else return decision is none
+  recovered is some(finding) and rules.comes_to(given, decision, finding.parent, comments, stored)
+}
+
 fn settle(
   archive: Archive,
   nicknames: Nicknames,
   instructions: Map<Size, Instruction>,
   at: Size,
 ) -> Reply? {
+  require at < archive.comments.size
   proved require rules.are_possible(instructions, archive.comments)
+  spec comments = archive.comments
+  spec undecided = parents.recover(archive, nicknames, at)
+  claim if result is some(reply) { rules.is_faithful(reply, comments, comments[at]) }
+  claim decision_of(result) is not none or rules.is_recovered(result, comments, nicknames, at)
+  claim is_settled(result, undecided, decision_of(result), comments, comments[at])
+  claim follows(decision_of(result), undecided, instructions.get(at), comments, comments[at])
 
   recovered = try parents.recover(archive, nicknames, at)
   instruction = instructions.get(at) else return recovered
@@ -149,6 +159,30 @@ fn sure_parent(reply: Reply?) -> Size? {
   }
 
   if reply?.parent is some(:found(at) | :decided(:answered(at), _, _)) { at } else { none }
+}
+
+// The harm that a guess must never do. It never passes for a finding, and never puts a reply under
+// a comment that isn't among the candidates shown with it, or that it couldn't have answered.
+pub proof fn latest_is_a_marked_candidate(
+  archive: Archive,
+  nicknames: Nicknames,
+  instructions: Map<Size, Instruction>,
+) {
+  comments = archive.comments
+
+  require rules.are_possible(instructions, comments)
+
+  claim every node in rebuild(archive, nicknames, instructions) {
+    if instructions.get(node.at) == :latest {
+      match node.reply?.parent {
+        some(:decided(:answered(at), _, candidates)) => candidates.has(at)
+          and comments[at].answer == comments[node.at].answer
+          and comments[at].posted < comments[node.at].posted
+        some(:uncertain(_, _)) => node.reply == parents.recover(archive, nicknames, node.at)
+        else => false
+      }
+    }
+  }
 }
 
 // Parents are earlier, so there's no cycle for the walk to miss.
