@@ -89,6 +89,31 @@ quotation, whatever the nickname, the record is cut after that quotation. So the
 that was edited into a longer match, can put the start of the author's words in `pasted`. Otherwise,
 and with `lost`, the record is cut as for `no_match`.
 
+People tend to answer what they've just read. So you can fill `parent` with `latest`, and then change
+the rows where you know better. It means the reply's most recent candidate, by the time it was posted
+and then by the highest id, whatever the doubt. A parent has to be earlier, so a candidate with the
+reply's own timestamp is passed over. A reply with no earlier candidate stays uncertain.
+
+    $ cat guesses.csv
+    reply,parent
+    10,latest
+    12,latest
+    $ tmp/main trees sample/comments.jsonl sample/nicknames.csv --decisions guesses.csv | tail -n 3
+      #9 小明: 同意
+        #10 阿Ｑ → #9 (decided; #7, #9 fit equally well): 怎么又说一遍？
+      #12 明月几时有 → uncertain (no comment fits): 回复 茶叶蛋：「这条后来删了」别删啊……
+
+The worksheet shows the id that `latest` came to, or nothing if it came to none. Carry that sheet
+over, and a newer export can't move the decision, as it could while the file says `latest`.
+
+    $ tmp/main doubts sample/comments.jsonl sample/nicknames.csv --decisions guesses.csv
+    reply,parent,doubt,candidates,record,choices
+    10,9,tie,7 9,回复 小明：「同意」怎么又说一遍？,#7 同意 | #9 同意
+    12,,no_match,,回复 茶叶蛋：「这条后来删了」别删啊……,
+
+**`latest` is a guess, which can misplace a reply and its cut** like any wrong decision. No output
+tells it from an id that you typed.
+
 The run fails, naming the file and the line, if the file is damaged or a row can't be true: a cell
 has another form, an id isn't in the export, the comment isn't a reply or was already decided, or
 the parent is under another answer or isn't earlier. A spreadsheet may round long ids, so import
@@ -166,11 +191,14 @@ For any decisions, once the file has been split into rows and cells:
   the doubt and the candidates that it had.
 - If the decided parent is the one that was really quoted, as it was then, the words are exactly the
   author's. If it's `lost`, or wouldn't give the quotation, they end with all that the author wrote.
+- `latest` comes to the most recent of the reply's candidates that are earlier than it, and to the
+  highest id if several share that time. The reply is then decided, so all of the above holds for it.
+  It stays uncertain, just as it was, exactly when it has no such candidate.
 - The rows that have a parent are accepted exactly when each could be true and no two are about the
   same reply. The decisions are then just what they say.
 - The worksheet has one row for each uncertain or decided reply, and no others. Its `reply` and
-  `parent` cells are read back as the decisions that it was made with. Writing those cells as CSV,
-  and splitting that again, is only tested.
+  `parent` cells are read back as the decisions that it was made with, each `latest` as the id that
+  it came to, if any. Writing those cells as CSV, and splitting that again, is only tested.
 
 Where the proofs stop:
 - If the real parent or its author's nickname is missing from the files, another comment can be
@@ -194,8 +222,9 @@ Where the proofs stop:
 The main tests simulate sites whose records the old Python writes. On complete ones, each reply gets
 its real parent and words, or is a tie that includes the real parent. Others lose comments and
 nickname rows, and give events the same time. There each parent and doubt matches a slow model, and
-every kind of doubt has to come up. Those sites also get right and wrong decisions, which are checked
-against the model and sent through the worksheet. Scripts run the built program on 100,000 comments,
-and check that crowding them under one answer, author or nickname doesn't make it much slower.
+every kind of doubt has to come up. Those sites also get right and wrong decisions and `latest`, which
+are checked against the model and sent through the worksheet. Scripts run the built program on 100,000
+comments, and check that crowding them under one answer, author or nickname doesn't make it much
+slower.
 
 A nickname in the table is checked as it's read. No other rule rests on a check at run time.

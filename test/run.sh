@@ -16,6 +16,9 @@ echo '8,lost,,,,' >> sheet.csv
 "$PROGRAM" trees "$sample/comments.jsonl" "$sample/nicknames.csv" --decisions sheet.csv > out
 grep -qxF '    #10 阿Ｑ → #9 (decided; #7, #9 fit equally well): 怎么又说一遍？' out
 grep -qxF '  #8 茶叶蛋 → lost (decided; #7 fits): 回复 小明：「同意」你同意哪一点？' out
+printf 'reply,parent\n10,latest\n12,latest\n' > guesses.csv
+"$PROGRAM" doubts "$sample/comments.jsonl" "$sample/nicknames.csv" --decisions guesses.csv > out
+test "$(tail -n +2 out | cut -d, -f1,2 | tr '\n' ' ')" = '10,9 12, '
 
 code=0
 "$PROGRAM" compare "$sample/comments.jsonl" "$sample/nicknames.csv" > out || code=$?
