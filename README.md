@@ -156,8 +156,8 @@ quotation that the old writer could have pasted, in both commands. That has two 
 
 ## What's proved
 These hold for any comments and nickname rows, once the files have been read, in a run that finishes.
-[src/rules.stet](src/rules.stet) states the rules for a reply. What's said here of choosing a parent
-and of the cut is for replies that nobody decided. Decisions have their own list below.
+[src/rules.stet](src/rules.stet) states the rules for a reply. In this first list, the rules on
+choosing a parent and on the words are for replies that nobody decided.
 
 - A comment is treated as a reply exactly when its record has one of the two styles. The reader
   finds every way to split it, so no comment that fits is missed.
@@ -166,9 +166,10 @@ and of the cut is for replies that nobody decided. Decisions have their own list
 - If two comments fit equally well, the reply is uncertain. An uncertain reply's candidates are just
   the comments that fit best, and its `doubt` is the true one, so it's `tie` only if they fit by
   nickname too.
-- If the comment that someone really answered is in the export, and the table shows that its author
-  had the pasted nickname, it's the parent or a candidate. As the parent, it leaves exactly the
-  author's words. As a candidate, it leaves words that end with all of theirs.
+- The comment that someone really answered is the parent or a candidate, so long as it's in the
+  export as it was when they quoted it, and the table shows that its author had the pasted nickname
+  between the two. If it's the parent, `words` is exactly what they wrote. If it's a candidate,
+  `words` ends with all that they wrote.
 - A `no_match` reply's words end with all that its author wrote, whatever the lost comment said.
 - Every comment is in the trees exactly once. A reply is one level below its parent, in its parent's
   branch, whether that was found or decided, and any other comment is at the top level.
@@ -181,7 +182,7 @@ and of the cut is for replies that nobody decided. Decisions have their own list
   readers differ.
 - Reading the export gives one comment for each line that isn't blank, and no two share an id.
 
-For any decisions, once the file has been split into rows and cells:
+For any decisions, once each row's `reply` and `parent` cells have been read from the file:
 
 - A decided parent is an earlier comment under the same answer. Every comment still appears once, and
   `pasted` followed by `words` is still its record.
@@ -189,20 +190,21 @@ For any decisions, once the file has been split into rows and cells:
   words that it would have with no decisions.
 - A decided reply is marked so in both outputs, with the parent that was decided. In JSON it keeps
   the doubt and the candidates that it had.
-- If the decided parent is the one that was really quoted, as it was then, the words are exactly the
-  author's. If it's `lost`, or wouldn't give the quotation, they end with all that the author wrote.
-- `latest` comes to the most recent of the reply's candidates that are earlier than it, and to the
-  highest id if several share that time. The reply is then decided, so all of the above holds for it.
-  It stays uncertain, just as it was, exactly when it has no such candidate.
+- If the decided parent is the one that was really quoted, and is unedited, `words` is exactly what
+  the author wrote. If it's `lost`, or wouldn't give the quotation, `words` ends with all of that.
+- `latest` picks the most recent candidate that's earlier than the reply, and the highest id if
+  several share that time. That's a decision like any other, so the rules above hold for it. With no
+  earlier candidate, the reply stays uncertain and nothing about it changes.
 - The rows that have a parent are accepted exactly when each could be true and no two are about the
   same reply. The decisions are then just what they say.
-- The worksheet has one row for each uncertain or decided reply, and no others. Its `reply` and
-  `parent` cells are read back as the decisions that it was made with, each `latest` as the id that
-  it came to, if any. Writing those cells as CSV, and splitting that again, is only tested.
+- The worksheet has one row for each uncertain or decided reply, and no others. Given back unedited
+  with the same export, it makes the same decisions, with each `latest` now the id that it picked, if
+  any. Writing its rows out as CSV, and reading that CSV, is only tested.
 
 Where the proofs stop:
-- If the real parent or its author's nickname is missing from the files, another comment can be
-  mistaken for it and decide the cut, as above.
+- If the real parent was deleted or edited, or its author's nickname is missing from the table, the
+  reply can go under the wrong comment with no warning. The start of the author's words can also end
+  up in `pasted`, which an edit can cause even under the right parent.
 - Only `--json` is exact. In the outline, a typed `\n` looks like a line break, and a nickname such
   as `丁 → #1` looks like a link.
 - The claims and the code share the table of the two styles' punctuation. That it's what the old
