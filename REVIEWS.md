@@ -58,3 +58,51 @@ In these cases 甲 is in the table under that nickname.
    each answered once. Without the repliers' nicknames, `doubts` takes 1.1 GB and prints 250 MB, four
    times as much as for 5,000. And 20,000 replies to `同意`, where 20,000 people who wrote it once had
    the pasted nickname, take 18 s with no uncertain reply. That last input is contrived.
+
+## 2027-01-08, of e1e0d60
+
+No new bug. The code hasn't changed since the review above, and its bug is still there. This one
+looked where that didn't: at `compare` and the Python behind it, and at carrying decisions over.
+
+### What was tried
+All of it was run on the built program.
+- `compare` on 300 random exports, against a separate model and the old reader run directly. They had
+  both styles, stray marks, odd nicknames, equal times, and lost comments and nickname rows. Every
+  field, count and exit code agreed.
+- Every Unicode character, in a quotation and in an author's words, in both styles. The parents and
+  words were right, and no character added a line to the outline.
+- `compare` with decoy Python modules in its folder, with Python's variables set wrongly, 16 times at
+  once, and paused for a minute. Each answer was the same. Without main.foreign, it says so and exits 2.
+- Killing its Python process. It either gave the whole answer, or printed no result and panicked with
+  exit code 101, which README.md doesn't list. No input made that happen, even 100 million characters.
+- Blank rows beside a leap second, far-off years, ids at their limits, odd unknown fields, pipes as
+  files, file names in GBK, and the line numbers of refused decisions after cells with line breaks.
+- A million comments: `trees` and `doubts` took about 4 s, and `compare` 10 s, each in about 1 GB.
+
+No real spreadsheet was tried, since there was none to run.
+
+### For the owner to decide
+Each of these follows NOTES.md or a ticket, so none is counted as a bug.
+
+1. **An ordinary comment can be taken for a reply, and no decision can undo that.** Someone types
+   `回复 楼上各位，鲁迅说过：「世上本没有路」与大家共勉`. It's a `no_match` reply to the nickname
+   `楼上各位，鲁迅说过`, and its `words` are just `与大家共勉`, though they wrote it all. The rest is
+   in `pasted`, and `lost` cuts it in the same place. Should a decision be able to say "not a reply"?
+2. **A mistyped parent is accepted with no warning,** if it's any earlier comment under that answer.
+   A reply that quotes `同意` can be put under `别的`, and the outline then drops the quotation that
+   would show the slip. A 16-digit id that's rounded to end in 0 can do the same. The ticket allows
+   any parent, since it may have been edited. Should one that doesn't give the quotation be marked?
+3. **`compare` doesn't say which replies are uncertain, so agreeing can mean that both are wrong.**
+   With its parent lost, both readers give `为什么？」不为什么` as the words of
+   `回复 乙：「回复 甲：「同意」为什么？」不为什么`. It prints `The readers agree on 1 of 1 comment.`
+   and exits 0. With the parent there, it reports the old reader's mistake.
+4. **One deleted comment stops the work from being carried over.** If a newer export lacks a decided
+   reply or its parent, or the reply now reads `[已删除]`, `doubts --decisions` refuses the whole
+   sheet. It names one row for each run, so a hundred such rows take a hundred runs to find.
+5. **The outline can seem to show the wrong parent when a nickname has changed hands.** 甲 and 乙 each
+   write `同意`, as #1 and #2, and someone answers 甲. Later 甲 becomes 丙, and 乙 becomes 甲. The reply
+   is rightly under `#1 丙`, beside `#2 甲`, and an archivist who reads its record might "correct" it.
+   Two accounts with one nickname look alike too, and the worksheet's `choices` has no author or time.
+6. **A long nickname history slows ties down.** Two people who answer each other 5,000 times take
+   0.3 s with one row each in the table, 4 s with 365, and 31 s with 3,650. That would take a table of
+   daily snapshots, rather than of changes.
