@@ -717,3 +717,56 @@ test "a newer export can't move what latest came to in a worksheet" with scenari
       == printed([sheet_header, "3,1,tie,1 2,{reply},#1 同意 | #2 同意"])
   })
 }
+
+const typed_quotation = "回复 楼上各位，鲁迅说过：「世上本没有路」与大家共勉"
+
+// The authors of 1 and 4 typed their whole records, which look like replies.
+fn with_typed_quotations(scene: fn()) {
+  with_thread(
+    [
+      (1, "a", 1, typed_quotation),
+      (1, "b", 2, "回复 甲：「{typed_quotation}」说得好"),
+      (1, "a", 3, "同意"),
+      (1, "c", 4, `回复 甲:"同意" 是我自己打的`),
+      (1, "b", 5, "回复 丙：「删了」别删"),
+    ],
+    scene,
+  )
+}
+
+const two_plain = "reply,parent\n1,plain\n4,plain\n5,lost\n"
+
+test "a plain comment has its whole record as its words, and keeps its doubt" with scenarios {
+  with_typed_quotations(() => {
+    expect run_deciding("trees --json", two_plain) == printed([
+      `{"id":1,"answer":1,"author":"a","kind":"decided","doubt":"no_match","candidates":[],`
+        + "\"pasted\":\"\",\"words\":\"{typed_quotation}\"}",
+      `{"id":2,"answer":1,"author":"b","kind":"reply","parent":1,`
+        + "\"pasted\":\"回复 甲：「{typed_quotation}」\",\"words\":\"说得好\"}",
+      `{"id":3,"answer":1,"author":"a","kind":"comment","pasted":"","words":"同意"}`,
+      `{"id":4,"answer":1,"author":"c","kind":"decided","candidates":[3],`
+        + `"pasted":"","words":"回复 甲:\"同意\" 是我自己打的"}`,
+      `{"id":5,"answer":1,"author":"b","kind":"decided","doubt":"no_match","candidates":[],`
+        + `"pasted":"回复 丙：「删了」","words":"别删"}`,
+    ])
+  })
+}
+
+test "a plain comment is placed and shown like a lost one" with scenarios {
+  with_typed_quotations(() => {
+    expect run_deciding("trees", two_plain) == printed([
+      "answer 1",
+      "  #1 甲 → plain (decided; no comment fits): {typed_quotation}",
+      "    #2 乙 → #1: 说得好",
+      "  #3 甲: 同意",
+      `  #4 丙 → plain (decided; #3 fits): 回复 甲:"同意" 是我自己打的`,
+      "  #5 乙 → lost (decided; no comment fits): 回复 丙：「删了」别删",
+    ])
+    expect run_deciding("doubts", two_plain) == printed([
+      sheet_header,
+      "1,plain,no_match,,{typed_quotation},",
+      `4,plain,,3,"回复 甲:""同意"" 是我自己打的",#3 同意`,
+      "5,lost,no_match,,回复 丙：「删了」别删,",
+    ])
+  })
+}
