@@ -770,3 +770,38 @@ test "a plain comment is placed and shown like a lost one" with scenarios {
     ])
   })
 }
+
+// A record that its author typed, marks and all. It may happen to quote the first comment, `好`.
+data Typed { is_wide: Bool, inside: List<Fragment>, after: List<Fragment>, is_noticed: Bool }
+type TypedRecords = List<Typed> where it.size <= 6
+
+fn Typed.text(self) -> Text {
+  (opening, closing) = if @is_wide { ("回复 甲：「", "」") } else { (`回复 甲:"`, `" `) }
+  opening + text_of(@inside.first_items(2)) + closing + text_of(@after)
+}
+
+fn rows_by_id(output: Str) -> List<Row> {
+  output.lines().map(line => json.decode<Row>(line)).sorted_by(row => row.id)
+}
+
+test "whatever someone typed, plain restores it all, changes nothing else, and is carried over" (
+  typed: TypedRecords,
+) with scenarios {
+  records = ["好"] + typed.map(each => each.text())
+  with_records(records, () => {
+    var expected = rows_by_id(run_command("trees comments nicknames --json").stdout)
+    var file = "reply,parent\n"
+    for edit row in expected {
+      if row.kind == :comment or not typed[row.id - 2].is_noticed { continue }
+      file.add("{row.id},plain\n")
+      if row.parent is some(found) { row.candidates = [found] }
+      row = Row { ..row, kind: :decided, parent: none, pasted: "", words: records[row.id - 1] }
+    }
+
+    decided = run_deciding("trees --json", file)
+    expect rows_by_id(decided.stdout) == expected
+    sheet = run_deciding("doubts", file)
+    expect run_deciding("doubts", sheet.stdout) == sheet
+    expect run_deciding("trees --json", sheet.stdout) == decided
+  })
+}
