@@ -14,7 +14,7 @@
    is marked as decided, and keeps that doubt and those candidates.
 3. Each author's own words survive character for character: `pasted` plus `words` is the record,
    whatever the decisions file says. In a `no_match` reply, or one decided as `lost`, `words` ends
-   with all that the author wrote, whatever the lost comment said.
+   with all that the author wrote after the site's quotation, whatever the lost comment said.
 4. Nobody is shown answering the wrong comment, so long as the right one is in the export, its
    author's nicknames are in the table, and no decision says otherwise.
 5. Every comment appears in the trees exactly once, whatever the decisions file says.
@@ -25,12 +25,15 @@
 9. A reply that's settled by `latest` goes under one of its own candidates, and is marked as decided.
 10. A decisions file without `latest` gives the trees and worksheet that it gave before that word
     was allowed.
+11. A comment that's decided as `plain` has its whole record as `words`, changes no other comment,
+    and stays so when the worksheet is given back.
 
 ## Other rules
 - The old Python module defines the format, including the length of a quotation.
 - A record is a reply only if the old writer could have made it. One whose quotation is too long or
   never closes is an ordinary comment, as is one in the second style with a full-width character in
-  its nickname or quotation. One that a person typed in the site's format is a reply.
+  its nickname or quotation. One that a person typed in the site's format is a reply, until it's
+  decided as `plain`.
 - A nickname isn't empty, and has no `「`, straight double quote of either width, or line feed.
 - Any nickname that a comment's author held between the comment and the reply counts, and all count
   equally, since the replier's page may have been loaded at any time in between.
@@ -48,8 +51,8 @@
   the next, and the outline shows the one that the table lists first.
 - If candidates disagree on where the quotation ends, the shortest is taken, so `words` may begin
   with some of the quotation, but lacks nothing if one of them is the real parent.
-- Trees are ordered by answer, then time, then id. An uncertain reply, or one decided as `lost`,
-  starts its own tree, and keeps its replies.
+- Trees are ordered by answer, then time, then id. An uncertain reply, or one decided as `lost` or
+  `plain`, starts its own tree, and keeps its replies.
 - The outline shows an author's latest nickname, or their account if the table has none. It spells
   control characters as `\n` or `\u001b`, and stops indenting at 20 levels.
 - The outline doesn't escape a backslash, so `C:\new` looks as if it had a line break.
@@ -58,8 +61,10 @@
   in UTC.
 - A damaged line, a repeated id or text that isn't Unicode fails the run before anything is printed.
   Unknown fields and columns are ignored.
-- In the decisions file, an id is written just as the program prints it, and `lost` and `latest` are
-  in lower case. So `07`, `+7`, `7.0`, `#7`, `Lost`, `Latest` and a cell with a space in it are refused.
+- In the decisions file, an id is written just as the program prints it, and `lost`, `latest` and
+  `plain` are in lower case. So `07`, `+7`, `7.0`, `#7`, `Lost` and a cell with a space in it are
+  refused.
+- `plain` is refused for a comment that wasn't read as a reply, as `lost` is.
 - `latest` is the reply's most recent candidate that's earlier than it, and the one with the highest
   id if several share that time. A parent that was found is the one candidate. The reply is then
   placed, cut and shown as if that id had been written, in the worksheet too.

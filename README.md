@@ -55,9 +55,10 @@ candidates.
     10,,tie,7 9,回复 小明：「同意」怎么又说一遍？,#7 同意 | #9 同意
     12,,no_match,,回复 茶叶蛋：「这条后来删了」别删啊……,
 
-In `parent`, write the id of the comment that was answered, which needn't be a candidate, or `lost`
-if it isn't in the export. A row with no parent is ignored, and so are all the columns but `reply`
-and `parent`. To correct a parent that was found, add a row. Then save it as CSV in UTF-8:
+In `parent`, write the id of the comment that was answered, which needn't be a candidate, `lost` if
+it isn't in the export, or `plain` if this isn't a reply at all. A row with no parent is ignored, and
+so are all the columns but `reply` and `parent`. To correct a parent that was found, add a row. Then
+save it as CSV in UTF-8:
 
     reply,parent,doubt,candidates,record,choices
     10,9,tie,7 9,回复 小明：「同意」怎么又说一遍？,#7 同意 | #9 同意
@@ -65,7 +66,7 @@ and `parent`. To correct a parent that was found, add a row. Then save it as CSV
     8,lost,,,,
 
 Give that to `trees`. A decided reply goes under its parent with its whole branch, or with `lost`
-starts its own tree. It's marked as decided, and still says what was found.
+or `plain` starts its own tree. It's marked as decided, and still says what was found.
 
     $ tmp/main trees sample/comments.jsonl sample/nicknames.csv --decisions sheet.csv | tail -n 6
       #6 明月几时有: 同意
@@ -75,8 +76,13 @@ starts its own tree. It's marked as decided, and still says what was found.
         #10 阿Ｑ → #9 (decided; #7, #9 fit equally well): 怎么又说一遍？
       #12 明月几时有 → uncertain (no comment fits): 回复 茶叶蛋：「这条后来删了」别删啊……
 
-In JSON its `kind` is `decided`, it has a `parent` unless that's lost, and `doubt` and `candidates`
-are as they were. A parent that had been found is the one candidate, with no `doubt`.
+In JSON its `kind` is `decided`, it has a `parent` unless it's `lost` or `plain`, and `doubt` and
+`candidates` are as they were. A parent that had been found is the one candidate, with no `doubt`.
+
+**The export can't show who typed a quotation.** So an ordinary comment such as
+`回复 楼上各位，鲁迅说过：「世上本没有路」与大家共勉` is read as a reply, whose `words` are just
+`与大家共勉`. If a comment happens to fit, it isn't even in the worksheet. Decide it as `plain`, and
+its `pasted` is empty and `words` is the whole record. `compare` takes no decisions, so it still cuts it.
 
 To carry the work over to a newer export, give the sheet to `doubts`. The new one has your decisions
 and the remaining doubts, but no columns that you added. Write it to another file, since the shell
@@ -170,7 +176,8 @@ choosing a parent and on the words are for replies that nobody decided.
   export as it was when they quoted it, and the table shows that its author had the pasted nickname
   between the two. If it's the parent, `words` is exactly what they wrote. If it's a candidate,
   `words` ends with all that they wrote.
-- A `no_match` reply's words end with all that its author wrote, whatever the lost comment said.
+- A `no_match` reply's words end with all that its author wrote after the site's quotation, whatever
+  the lost comment said.
 - Every comment is in the trees exactly once. A reply is one level below its parent, in its parent's
   branch, whether that was found or decided, and any other comment is at the top level.
 - `trees --json` prints a line for each comment, with the recovered parent or doubt and candidates.
@@ -192,6 +199,7 @@ For any decisions, once each row's `reply` and `parent` cells have been read fro
   the doubt and the candidates that it had.
 - If the decided parent is the one that was really quoted, and is unedited, `words` is exactly what
   the author wrote. If it's `lost`, or wouldn't give the quotation, `words` ends with all of that.
+- A comment that's decided as `plain` has an empty `pasted`, and its whole record as `words`.
 - `latest` picks the most recent candidate that's earlier than the reply, and the highest id if
   several share that time. That's a decision like any other, so the rules above hold for it. With no
   earlier candidate, the reply stays uncertain and nothing about it changes.
@@ -202,6 +210,8 @@ For any decisions, once each row's `reply` and `parent` cells have been read fro
   any. Writing its rows out as CSV, and reading that CSV, is only tested.
 
 Where the proofs stop:
+- They take it that the site pasted the quotation. One that the author typed is in `pasted` too,
+  until the comment is decided as `plain`.
 - If the real parent was deleted or edited, or its author's nickname is missing from the table, the
   reply can go under the wrong comment with no warning. The start of the author's words can also end
   up in `pasted`, which an edit can cause even under the right parent.

@@ -27,7 +27,7 @@ pub InvalidRow is Shown {
       :missing_column(name) => "there's no column {name}"
       :repeated_column(name) => "there's more than one column {name}"
       :bad_reply(cell) => "the reply has to be an id, not {cell}"
-      :bad_parent(cell) => "the parent has to be an id, lost, latest or empty, not {cell}"
+      :bad_parent(cell) => "the parent has to be an id, lost, latest, plain or empty, not {cell}"
       :unknown_id(id) => "there's no comment {id} in the export"
       :not_a_reply(id) => "comment {id} isn't a reply"
       :already_decided(id) => "an earlier row already decided reply {id}"
@@ -52,6 +52,7 @@ pub spec fn spells(cell: [u8], instruction: Instruction, comments: [Comment]) ->
   match instruction {
     :exactly(:answered(at)) => is_id_of(cell, at, comments)
     :exactly(:lost) => cell == "lost"
+    :exactly(:plain) => cell == "plain"
     :latest => cell == "latest"
   }
 }
@@ -206,6 +207,7 @@ fn instruction_in(
   reply = comments[reply_at]
   if record.readings(reply.text).is_empty() { fail Problem.not_a_reply(reply_id) }
   if entry.parent == "lost" { return (reply_at, :exactly(:lost)) }
+  if entry.parent == "plain" { return (reply_at, :exactly(:plain)) }
   if entry.parent == "latest" { return (reply_at, :latest) }
 
   parent_id = id_in(entry.parent) else fail Problem.bad_parent(entry.parent)

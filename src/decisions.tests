@@ -25,6 +25,7 @@ test "a row decides its reply" {
     == Map.of_pairs([(0, :exactly(:answered(1))), (2, :exactly(:lost))])
   expect read("reply,parent\n-2,4\n") == Map.of_pairs([(2, :exactly(:answered(0)))])
   expect read("reply,parent\n4,latest\n") == Map.of_pairs([(0, :latest)])
+  expect read("reply,parent\n4,plain\n") == Map.of_pairs([(0, :exactly(:plain))])
   expect read("reply,parent\n").is_empty()
 }
 
@@ -50,16 +51,20 @@ test "a row that can't be true is refused, with what's wrong" {
     (",9", `the reply has to be an id, not ""`),
     ("lost,9", "the reply has to be an id, not lost"),
     ("latest,latest", "the reply has to be an id, not latest"),
-    ("4,Lost", "the parent has to be an id, lost, latest or empty, not Lost"),
-    ("4,Latest", "the parent has to be an id, lost, latest or empty, not Latest"),
-    ("4,latest ", `the parent has to be an id, lost, latest or empty, not "latest "`),
-    ("4, ", `the parent has to be an id, lost, latest or empty, not " "`),
+    ("4,Lost", "the parent has to be an id, lost, latest, plain or empty, not Lost"),
+    ("4,Latest", "the parent has to be an id, lost, latest, plain or empty, not Latest"),
+    ("4,Plain", "the parent has to be an id, lost, latest, plain or empty, not Plain"),
+    ("4,latest ", `the parent has to be an id, lost, latest, plain or empty, not "latest "`),
+    ("4, ", `the parent has to be an id, lost, latest, plain or empty, not " "`),
     ("99,lost", "there's no comment 99 in the export"),
     ("99,latest", "there's no comment 99 in the export"),
+    ("99,plain", "there's no comment 99 in the export"),
     ("4,99", "there's no comment 99 in the export"),
     ("3,9", "comment 3 isn't a reply"),
     ("3,lost", "comment 3 isn't a reply"),
     ("3,latest", "comment 3 isn't a reply"),
+    ("3,plain", "comment 3 isn't a reply"),
+    ("-2,plain", "an earlier row already decided reply -2"),
     ("-2,latest", "an earlier row already decided reply -2"),
     ("-2,lost", "an earlier row already decided reply -2"),
     ("-2,9", "an earlier row already decided reply -2"),

@@ -449,7 +449,7 @@ test "a bad decisions file is refused by name, and nothing is printed" with scen
     expect run_deciding("trees", "reply,parent\n5,\"4\n")
       == refusal("decisions: line 2: a quote isn't closed")
     expect run_deciding("trees", "reply,parent\n5,\"4\n\u{1b}\"\n") == refusal(
-      `decisions: line 2: the parent has to be an id, lost, latest or empty, not "4\x0a\x1b"`
+      `decisions: line 2: the parent has to be an id, lost, latest, plain or empty, not "4\x0a\x1b"`
     )
     expect run_command("trees comments nicknames --decisions lost")
       == refusal(`"lost": no such file or folder`)
@@ -663,8 +663,9 @@ test "a row with latest is checked, even if it comes to nothing" with scenarios 
   with_no_ties(() => {
     expect run_deciding(command, "reply,parent\n4,latest\n5,latest\n5,lost\n")
       == refusal("decisions: line 4: an earlier row already decided reply 5")
-    expect run_deciding(command, "reply,parent\n4,latest\n6,Latest\n")
-      == refusal("decisions: line 3: the parent has to be an id, lost, latest or empty, not Latest")
+    expect run_deciding(command, "reply,parent\n4,latest\n6,Latest\n") == refusal(
+      "decisions: line 3: the parent has to be an id, lost, latest, plain or empty, not Latest"
+    )
   })
 }
 

@@ -34,6 +34,9 @@ spec fn shows_link_and_words(shown: [u8], node: Node, comments: [Comment]) -> Bo
     :decided(:lost, _, _) => any why: Text {
       shown == " → lost (decided; " + why + "): " + stored.text
     }
+    :decided(:plain, _, _) => any why: Text {
+      shown == " → plain (decided; " + why + "): " + stored.text
+    }
   }
 }
 
@@ -103,6 +106,7 @@ fn link_and_words(node: Node, comments: [Comment]) -> Text {
       match decision {
         :answered(at) => " → #{comments[at].id} (decided; {why}): {reply.reading.words}"
         :lost => " → lost (decided; {why}): {stored}"
+        :plain => " → plain (decided; {why}): {stored}"
       }
     }
   }

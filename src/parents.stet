@@ -11,8 +11,11 @@ pub type Doubt =
   | same_time       // One comment fits, but it has the reply's own timestamp.
   | no_match        // No comment has the quoted text, so the parent may have been deleted.
 
-// What an archivist says that a reply answered.
-pub type Decision = answered(at: Size) | lost
+// What an archivist says about a reply.
+pub type Decision =
+  | answered(at: Size)
+  | lost   // Its parent isn't in the export.
+  | plain  // It only looks like a reply, and its author typed the whole record.
 
 // What an archivist writes: a decision, or to take the reply's most recent candidate.
 pub type Instruction = exactly(Decision) | latest
@@ -33,6 +36,9 @@ pub fn Parent.doubt_and_candidates(self) -> (Doubt?, List<Size>) {
 }
 
 pub data Reply { reading: Reading, parent: Parent }
+
+// If it is, nothing was pasted, so its reading doesn't say where the author's words begin.
+pub fn Reply.is_plain(self) -> Bool { @parent is :decided(:plain, _, _) }
 
 // Returns none if the comment at this position isn't a reply.
 pub fn recover(archive: Archive, nicknames: Nicknames, reply_at: Size) -> Reply? {
@@ -126,7 +132,7 @@ pub fn decide(recovered: Reply, decision: Decision, comments: [Comment], stored:
   readings = record.readings(stored.text)
   quoted = match decision {
     :answered(at) => readings.find_where(reading => is_quoted_by(comments[at], reading))
-    :lost => none
+    :lost | :plain => none
   }
 
   if decision is :answered(at) and quoted is some(reading_at) {

@@ -121,7 +121,7 @@ fn decide_last(thread: List<Comment>, decision: Decision) -> Reply {
 }
 
 test "a decided reply still says what was found" {
-  decision: Decision = each(:answered(0), :lost)
+  decision: Decision = each(:answered(0), :lost, :plain)
   expect decide_last([said("u1", 1, "同意"), said("u1", 2, "同意"), reply_at(3)], decision).parent
     == :decided(decision, :tie, [0, 1])
   expect decide_last([said("u1", 1, "改了"), said("u1", 2, "同意"), reply_at(3)], decision).parent

@@ -26,7 +26,11 @@ spec fn Row.describes(self, node: Node, comments: [Comment]) -> Bool {
   (@id, @answer) == (stored.id, stored.answer)
     and @author == stored.author
     and @pasted + @words == stored.text
-    and @words == (node.reply?.reading.words else stored.text)
+    and (if node.decision() == :plain {
+      @pasted.is_empty() and @words == stored.text
+    } else {
+      @words == (node.reply?.reading.words else stored.text)
+    })
     and match node.reply?.parent {
       none => @kind == :comment and @parent is none and @doubt is none and @candidates is none
       some(:found(at)) => @kind == :reply
@@ -42,7 +46,7 @@ spec fn Row.describes(self, node: Node, comments: [Comment]) -> Bool {
       some(:decided(decision, doubt, positions)) => @kind == :decided
         and match decision {
           :answered(at) => at < comments.size and @parent == comments[at].id
-          :lost => @parent is none
+          :lost | :plain => @parent is none
         }
         and @doubt == doubt
         and @candidates is some(ids)
@@ -92,8 +96,11 @@ fn row_of(node: Node, comments: [Comment]) -> Row {
   }
 
   reply = node.reply else return row
-  row.pasted = reply.reading.pasted()
-  row.words = reply.reading.words
+  if not reply.is_plain() {
+    row.pasted = reply.reading.pasted()
+    row.words = reply.reading.words
+  }
+
   match reply.parent {
     :found(at) => Row { ..row, kind: :reply, parent: comments[at].id }
     :uncertain(doubt, positions) => Row {

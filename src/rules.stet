@@ -109,7 +109,7 @@ pub spec fn comes_to(
             or other.posted == comments[at].posted and other.id <= comments[at].id
         }
       }
-    some(:lost) => false
+    some(:lost | :plain) => false
     none => every at, comment in comments {
       not names(finding, at) or comment.posted >= stored.posted
     }

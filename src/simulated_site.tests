@@ -328,6 +328,7 @@ fn Export.some_decisions(self, edit rng: random.Rng) -> Map<Size, Decision> {
     }
 
     if choices.is_empty() or not is_careful { choices.push(:lost) }
+    if not is_careful { choices.push(:plain) }
     decided[at] = choices[rng.below(choices.size)]
   }
 
@@ -338,6 +339,7 @@ fn Export.cell_for(self, decision: Decision?) -> Text {
   match decision {
     some(:answered(at)) => "{@ids[at]}"
     some(:lost) => "lost"
+    some(:plain) => "plain"
     none => ""
   }
 }

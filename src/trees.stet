@@ -25,7 +25,7 @@ spec fn places_of(nodes: [Node]) -> [Place] {
 }
 
 // Returns the trees in reading order: answer by answer, with each comment followed by its replies,
-// oldest first. A reply that's uncertain, or decided as lost, starts a tree of its own.
+// oldest first. A reply that's uncertain, or decided as lost or plain, starts a tree of its own.
 pub fn rebuild(
   archive: Archive,
   nicknames: Nicknames,

@@ -86,6 +86,7 @@ fn decision_cell(parent: Parent, comments: [Comment]) -> Text {
   match parent {
     :decided(:answered(at), _, _) => "{comments[at].id}"
     :decided(:lost, _, _) => "lost"
+    :decided(:plain, _, _) => "plain"
     :found(_) | :uncertain(_, _) => ""
   }
 }
