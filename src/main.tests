@@ -806,3 +806,29 @@ test "whatever someone typed, plain restores it all, changes nothing else, and i
     expect run_deciding("trees --json", sheet.stdout) == decided
   })
 }
+
+test "the outline marks a decided parent that doesn't fit, and shows the quotation" with scenarios {
+  thread: List<(Int, Str, Int, Str)> = [
+    (1, "a", 1, "同意"),
+    (1, "a", 2, "别的"),
+    (1, "b", 3, "回复 甲：「同意」为什么"),
+    (1, "a", 4, "回复 乙：「回复 甲：「同意」为什么」不为什么"),
+    (1, "c", 5, "回复 乙：「同意」你也是？"),
+    (1, "c", 6, "回复 甲：「原来的话」改了？"),
+    (1, "b", 7, "回复 甲：「同意」好"),
+  ]
+
+  with_thread(thread, () => {
+    expect run_deciding("trees", "reply,parent\n3,2\n5,latest\n6,2\n7,1\n") == printed([
+      "answer 1",
+      "  #1 甲: 同意",
+      "    #5 丙 → #1 (decided, mismatch; #1 fits, but not its author's nickname): "
+        + "回复 乙：「同意」你也是？",
+      "    #7 乙 → #1 (decided; #1 fits): 好",
+      "  #2 甲: 别的",
+      "    #3 乙 → #2 (decided, mismatch; #1 fits): 回复 甲：「同意」为什么",
+      "      #4 甲 → #3: 不为什么",
+      "    #6 丙 → #2 (decided, mismatch; no comment fits): 回复 甲：「原来的话」改了？",
+    ])
+  })
+}
