@@ -1,7 +1,9 @@
 // Shows the trees to a person, with a line for each comment.
+import ./archive { Archive }
 import ./comments { Comment, ids_of }
 import ./nicknames { Nicknames }
-import ./parents { Doubt }
+import ./parents { Doubt, Instruction }
+import ./rules
 import ./text_lines { has_whole_lines }
 import ./trees { Node }
 
@@ -121,6 +123,31 @@ fn explain(doubt: Doubt?, candidates: [Int]) -> Text {
     :wrong_nickname => "{ids} fits, but not its author's nickname"
     :same_time => "{ids} fits, but has the same time"
     :no_match => "no comment fits"
+  }
+}
+
+// The harm that the outline must never do, which is to hide a wrong decision. Unless the decided
+// parent fits, by nickname too, the line says so and shows the whole record.
+pub proof fn hides_no_wrong_decision(
+  archive: Archive,
+  nicknames: Nicknames,
+  instructions: Map<Size, Instruction>,
+  node: Node,
+  parent_at: Size,
+  shown: [u8],
+) {
+  comments = archive.comments
+
+  require rules.are_possible(instructions, comments)
+  require trees.rebuild(archive, nicknames, instructions).has(node)
+  require node.decision() == :answered(parent_at), shows_link_and_words(shown, node, comments)
+
+  link = " → #" + signed_decimal(comments[parent_at].id)
+  claim if rules.fit(comments, nicknames, node.at, parent_at) == 2 {
+    shown.starts_with(link + " (decided; ")
+  } else {
+    shown.starts_with(link + " (decided, mismatch; ")
+      and shown.ends_with("): " + comments[node.at].text)
   }
 }
 
