@@ -27,6 +27,7 @@
     was allowed.
 11. A comment that's decided as `plain` has its whole record as `words`, changes no other comment,
     and stays so when the worksheet is given back.
+12. The outline hides a decided reply's quotation only if its parent fits, by nickname too.
 
 ## Other rules
 - The old Python module defines the format, including the length of a quotation.

@@ -95,6 +95,12 @@ quotation, whatever the nickname, the record is cut after that quotation. So the
 that was edited into a longer match, can put the start of the author's words in `pasted`. Otherwise,
 and with `lost`, the record is cut as for `no_match`.
 
+A parent may have been edited, so it's accepted even if it doesn't fit. But if it isn't one of the
+candidates, or the doubt is `wrong_nickname`, the outline says `mismatch` and shows the whole record.
+That goes for `latest` too. JSON and the worksheet have no such mark.
+
+    #3 乙 → #2 (decided, mismatch; #1 fits): 回复 甲：「同意」为什么
+
 People tend to answer what they've just read. So you can fill `parent` with `latest`, and then change
 the rows where you know better. It means the reply's most recent candidate, by the time it was posted
 and then by the highest id, whatever the doubt. A parent has to be earlier, so a candidate with the
@@ -197,6 +203,8 @@ For any decisions, once each row's `reply` and `parent` cells have been read fro
   words that it would have with no decisions.
 - A decided reply is marked so in both outputs, with the parent that was decided. In JSON it keeps
   the doubt and the candidates that it had.
+- The outline hides a decided reply's quotation only if its parent fits, by nickname too. Under any
+  other parent, it says `mismatch` and shows the whole record.
 - If the decided parent is the one that was really quoted, and is unedited, `words` is exactly what
   the author wrote. If it's `lost`, or wouldn't give the quotation, `words` ends with all of that.
 - A comment that's decided as `plain` has an empty `pasted`, and its whole record as `words`.

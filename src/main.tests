@@ -433,8 +433,9 @@ test "a spreadsheet's decisions can overrule a parent that was found" with scena
       "answer 1",
       "  #1 甲: 同意",
       "  #2 丙: 同意",
-      "    #5 乙 → #2 (decided; #1 fits): 我不同意",
-      "    #6 甲 → #2 (decided; #1, #2 fit, but not their authors' nicknames): 谢谢",
+      "    #5 乙 → #2 (decided, mismatch; #1 fits): 回复 甲：「同意」我不同意",
+      "    #6 甲 → #2 (decided, mismatch; #1, #2 fit, but not their authors' nicknames): "
+        + "回复 丁：「同意」谢谢",
       "  #3 乙 → lost (decided; #1 fits): 回复 甲：「同意」为什么？",
       "    #4 甲 → #3: 不为什么",
       "  #7 丙 → lost (decided; no comment fits): 回复 乙：「删了」别删",
@@ -638,7 +639,8 @@ test "latest settles a reply that isn't a tie, unless it has no candidates" with
       "  #1 甲: 同意",
       "    #2 乙 → #1 (decided; #1 fits): 哪一点？",
       "  #3 丙: 同意",
-      "    #4 乙 → #3 (decided; #1, #3 fit, but not their authors' nicknames): 你也是？",
+      "    #4 乙 → #3 (decided, mismatch; #1, #3 fit, but not their authors' nicknames): "
+        + "回复 丁：「同意」你也是？",
       "  #5 丙 → uncertain (no comment fits): 回复 乙：「这条删了」别删啊",
       "  #6 甲 → uncertain (#1, #3 fit, but not their authors' nicknames): 回复 丁：「同意」好",
     ])

@@ -29,9 +29,13 @@ spec fn shows_link_and_words(shown: [u8], node: Node, comments: [Comment]) -> Bo
     :found(at) => at < comments.size
       and shown == " → #" + signed_decimal(comments[at].id) + ": " + reply.reading.words
     :uncertain(_, _) => any why: Text { shown == " → uncertain (" + why + "): " + stored.text }
-    :decided(:answered(at), _, _) => at < comments.size and any why: Text {
+    :decided(:answered(at), doubt, candidates) => at < comments.size and any why: Text {
       link = " → #" + signed_decimal(comments[at].id)
-      shown == link + " (decided; " + why + "): " + reply.reading.words
+      if candidates.has(at) and doubt != :wrong_nickname {
+        shown == link + " (decided; " + why + "): " + reply.reading.words
+      } else {
+        shown == link + " (decided, mismatch; " + why + "): " + stored.text
+      }
     }
     :decided(:lost, _, _) => any why: Text {
       shown == " → lost (decided; " + why + "): " + stored.text
@@ -106,6 +110,8 @@ fn link_and_words(node: Node, comments: [Comment]) -> Text {
     :decided(decision, doubt, candidates) => {
       why = explain(doubt, ids_of(candidates, comments))
       match decision {
+        :answered(at) if doubt == :wrong_nickname or not candidates.has(at) =>
+          " → #{comments[at].id} (decided, mismatch; {why}): {stored}"
         :answered(at) => " → #{comments[at].id} (decided; {why}): {reply.reading.words}"
         :lost => " → lost (decided; {why}): {stored}"
         :plain => " → plain (decided; {why}): {stored}"

@@ -56,7 +56,7 @@ test "a decided reply is marked, and takes its branch with it" {
     "answer 1",
     "  #1 甲: 问",
     "  #2 甲: 别的",
-    "    #3 甲 → #2 (decided; #1 fits): 答",
+    "    #3 甲 → #2 (decided, mismatch; #1 fits): 回复 甲：「问」答",
     "      #4 甲 → #3: 好",
     "    #5 甲 → #2: 嗯",
     "  #6 甲 → lost (decided; #1 fits): 回复 甲：「问」再答",

@@ -8,6 +8,7 @@ import ./decisions
 import ./made_up { Fragment, minute, text_of }
 import ./nicknames { Change, Nicknames }
 import ./old_site { OldSite }
+import ./outline
 import ./parents { Decision, Doubt, Parent }
 import ./trees
 import ./worksheet
@@ -383,6 +384,17 @@ fn Export.check_cut(self, reply_at: Size, decision: Decision, words: Str) {
   }
 }
 
+// Checks the outline's line for a reply whose decided parent is at `parent_at`.
+fn Export.check_line(self, reply_at: Size, parent_at: Size, words: Str, line: Str) {
+  (reply, parent) = (@posts[reply_at].comment, @posts[parent_at].comment)
+  truth = @posts[reply_at].truth else panic("only replies are decided")
+  nicknames = @nicknames_of(parent.author, parent.posted, reply.posted)
+  fits = could_write(reply, truth.nickname, parent, truth.is_mobile)
+    and nicknames.any(nickname => narrowed(nickname) == narrowed(truth.nickname))
+  expect line.contains("mismatch") == not fits
+  expect line.ends_with("): " + outline.escaped(if fits { words } else { reply.text }))
+}
+
 // Checks the trees and the worksheet with some decisions, and returns the doubts that were settled.
 // The replies at the positions in `guessed` get `latest`.
 fn Export.check_decisions(self, seed: u32, guessed: [Size] = []) -> List<Doubt?> {
@@ -427,6 +439,13 @@ fn Export.check_decisions(self, seed: u32, guessed: [Size] = []) -> List<Doubt?>
   }
 
   expect nodes.map(node => (Int(node.at), Int(node.depth))) == @outline(expected, none, 0)
+
+  lines = outline.render(nodes, comments, nicknames).lines().filter(line => line.starts_with(" "))
+  for index, node in nodes {
+    if node.reply is some(reply) and decided.get(node.at) is some(:answered(at)) {
+      @check_line(node.at, at, reply.reading.words, lines[index])
+    }
+  }
 
   var listed = List<Size>()
   for at, parent in expected {
