@@ -467,6 +467,17 @@ test "compare takes no decisions" with scenarios {
   })
 }
 
+test "a second decisions file is refused, and nothing is printed" with scenarios {
+  command = each("trees", "doubts")
+  with_three_ties(() => {
+    write_file("monday", "reply,parent\n4,1\n")
+    write_file("tuesday", "reply,parent\n6,3\n")
+    refused = run_command("{command} comments nicknames --decisions monday --decisions=tuesday")
+    expect refused.exit_code == 2 and refused.stdout.is_empty()
+    expect refused.stderr.contains("--decisions")
+  })
+}
+
 const sheet_header = "\u{feff}reply,parent,doubt,candidates,record,choices"
 
 test "the worksheet has a row for each uncertain reply" with scenarios {
