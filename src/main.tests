@@ -478,6 +478,35 @@ test "a second decisions file is refused, and nothing is printed" with scenarios
   })
 }
 
+// A way to name a decisions file, and where on the command line.
+data Mention { is_monday: Bool, is_joined: Bool, is_before_operands: Bool }
+type Mentions = List<Mention> where it.size <= 4
+
+test "however decisions files are named, one is used and more are refused" (mentions: Mentions)
+    with scenarios {
+  (command, flags) = each(("trees", ""), ("trees", " --json --json"), ("doubts", ""))
+  var before = "", after = ""
+  for mention in mentions {
+    edit side = if mention.is_before_operands { before } else { after }
+    side.add(if mention.is_joined { " --decisions=" } else { " --decisions " })
+    side.add(if mention.is_monday { "monday" } else { "tuesday" })
+  }
+
+  (monday, tuesday) = ("reply,parent\n4,1\n", "reply,parent\n6,3\n")
+  with_three_ties(() => {
+    write_file("monday", monday)
+    write_file("tuesday", tuesday)
+    run = run_command("{command}{before} comments nicknames{after}{flags}")
+    if mentions.size > 1 {
+      expect run.exit_code == 2 and run.stdout.is_empty() and run.stderr.contains("--decisions")
+    } else {
+      file = mentions.first().map(only => if only.is_monday { monday } else { tuesday })
+      expect run.exit_code == 0
+      expect run == run_deciding(command + flags, file else "reply,parent\n")
+    }
+  })
+}
+
 const sheet_header = "\u{feff}reply,parent,doubt,candidates,record,choices"
 
 test "the worksheet has a row for each uncertain reply" with scenarios {
