@@ -78,4 +78,4 @@
 - One fault in the decisions file is reported: the first damage, or else the first refused row.
 - The worksheet's "last three candidates" are the last in its `candidates` cell, so those with the
   highest ids.
-- If `--decisions` is given twice, only the last file is read.
+- `--decisions` is refused a second time even if it names the same file. `--json` may be repeated.

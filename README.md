@@ -66,7 +66,8 @@ save it as CSV in UTF-8:
     8,lost,,,,
 
 Give that to `trees`. A decided reply goes under its parent with its whole branch, or with `lost`
-or `plain` starts its own tree. It's marked as decided, and still says what was found.
+or `plain` starts its own tree. It's marked as decided, and still says what was found. A run takes
+one such file, and refuses a second `--decisions`.
 
     $ tmp/main trees sample/comments.jsonl sample/nicknames.csv --decisions sheet.csv | tail -n 6
       #6 明月几时有: 同意

@@ -131,6 +131,6 @@ fn run(command: Command) -> u8 {
 }
 
 fn main() -> u8 {
-  command = cli.read<Command>("rethread") catch e { return cli.report(e) }
+  command = cli.read<Command>("rethread", reject_repeats: true) catch e { return cli.report(e) }
   run(command) catch failure { io.report(2, "rethread: {failure.message}") }
 }
