@@ -874,3 +874,29 @@ test "the outline marks a decided parent that doesn't fit, and shows the quotati
     ])
   })
 }
+
+test "one run names every refused row, as if those above it weren't there" with scenarios {
+  command = each("trees", "doubts")
+  records: List<Text> = [
+    "同意",
+    "同意",
+    "回复 甲：「同意」为什么",
+    "回复 甲：「同意」是吗",
+    "[已删除]",
+  ]
+  with_records(records, () => {
+    expect run_deciding(command, "reply,parent\n3,9\n4,2\n5,1\n3,1\n8,lost\n") == CommandResult {
+      exit_code: 2,
+      stderr: "rethread: decisions: line 2: there's no comment 9 in the export\n"
+        + "rethread: decisions: line 4: comment 5 isn't a reply\n"
+        + "rethread: decisions: line 6: there's no comment 8 in the export\n",
+    }
+  })
+}
+
+test "a damaged decisions file reports just its first damage" with scenarios {
+  with_three_ties(() => {
+    expect run_deciding("trees", "reply,parent\n4,99\n6\n1,lost\n7,\"1\n")
+      == refusal("decisions: line 3: a row has a different number of cells than the header")
+  })
+}
