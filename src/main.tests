@@ -900,3 +900,42 @@ test "a damaged decisions file reports just its first damage" with scenarios {
       == refusal("decisions: line 3: a row has a different number of cells than the header")
   })
 }
+
+// Cells for the thread with three ties, in which 1 and 3 aren't replies and 99 is gone.
+table Cell | text: Str {
+  first    | "1"
+  third    | "3"
+  fourth   | "4"
+  sixth    | "6"
+  seventh  | "7"
+  gone     | "99"
+  lost     | "lost"
+  plain    | "plain"
+  latest   | "latest"
+  empty    | ""
+}
+
+type SomeRows = List<(Cell, Cell)> where it.size <= 10
+
+// The model is the archivist who mends one row for each run. A row is deleted by leaving its line
+// blank, so that the others keep their numbers.
+test "a run names the rows that would be refused one by one, and the rest are accepted" (
+  drawn: SomeRows,
+) with scenarios {
+  with_three_ties(() => {
+    var whole = "reply,parent\n", kept = "reply,parent\n", messages = ""
+    for (reply, parent) in drawn {
+      row = "{reply.text},{parent.text}\n"
+      whole.add(row)
+      message = run_deciding("doubts", kept + row).stderr
+      expect message.lines().size <= 1
+      messages.add(message)
+      kept.add(if message.is_empty() { row } else { "\n" })
+    }
+
+    mended = run_deciding("doubts", kept)
+    expect mended.exit_code == 0
+    expect run_deciding("doubts", whole)
+      == if messages.is_empty() { mended } else { CommandResult { exit_code: 2, stderr: messages } }
+  })
+}
