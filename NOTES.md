@@ -28,6 +28,7 @@
 11. A comment that's decided as `plain` has its whole record as `words`, changes no other comment,
     and stays so when the worksheet is given back.
 12. The outline hides a decided reply's quotation only if its parent fits, by nickname too.
+13. Deleting just the refused rows that a run names leaves a decisions file that's accepted.
 
 ## Other rules
 - The old Python module defines the format, including the length of a quotation.
@@ -75,7 +76,8 @@
 - A row with an empty `parent` is ignored whatever its `reply` holds, so it decides nothing.
 - A decisions file is damaged if it isn't valid CSV, if its header hasn't exactly one `reply` and one
   `parent`, or if a row has more or fewer cells than the header. Other columns may share a name.
-- One fault in the decisions file is reported: the first damage, or else the first refused row.
+- A damaged decisions file reports its first damage and nothing else, not even a refused row above
+  it. A row with several faults is named once, for the first, and its `reply` is checked first.
 - The worksheet's "last three candidates" are the last in its `candidates` cell, so those with the
   highest ids.
 - `--decisions` is refused a second time even if it names the same file. `--json` may be repeated.

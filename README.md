@@ -129,8 +129,16 @@ tells it from an id that you typed.
 
 The run fails, naming the file and the line, if the file is damaged or a row can't be true: a cell
 has another form, an id isn't in the export, the comment isn't a reply or was already decided, or
-the parent is under another answer or isn't earlier. A spreadsheet may round long ids, so import
-`reply` and `parent` as text if yours have more than 11 digits.
+the parent is under another answer or isn't earlier. One run names every such row, in order, and
+judges each as if the refused rows above it weren't there. A damaged file reports just its first
+damage. A spreadsheet may round long ids, so import `reply` and `parent` as text if yours have more
+than 11 digits.
+
+**If a newer export lacks a comment that a decision names,** the file is refused, since that can't be
+told from a mistyped id. Keep a copy of the sheet, and check each named row against the older export.
+If the parent is gone, change it to `lost`. If the reply is gone, or now reads `[已删除]`, delete the
+row or empty its `parent`. Deleting all the named rows always leaves a file that's accepted. Go from
+the last to the first, so that the line numbers stay right.
 
 ## Input
 Both files are UTF-8, may be in any order, and give times in RFC 3339. Those in sample/ are made up.

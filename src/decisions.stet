@@ -40,6 +40,9 @@ pub InvalidRow is Shown {
   }
 }
 
+// All the rows that can't be true, in the file's order.
+pub data Refused { rows: List<InvalidRow> }
+
 // The two cells of a row that matter, as they were written.
 pub data Entry { line_number: Int, reply: Text, parent: Text }
 
@@ -83,7 +86,8 @@ pub spec fn are_written(
     }
 }
 
-// Returns each instruction by the position of its reply.
+// Returns each instruction by the position of its reply. A damaged file fails with its first
+// damage, before any row is judged.
 pub fn parse(file: Str, comments: [Comment]) -> Map<Size, Instruction> {
   claim if succeeds { rules.are_possible(result, comments) }
 
@@ -143,26 +147,28 @@ pub fn resolve(entries: [Entry], comments: [Comment]) -> Map<Size, Instruction> 
   }
 
   positions = index_by_id(comments)
-  var instructions = Map<Size, Instruction>()
+  var instructions = Map<Size, Instruction>(), refused = List<InvalidRow>()
   for index, entry in entries {
     invariant rules.are_possible(instructions, comments)
-    invariant are_written(instructions, entries[..index], comments)
+    invariant if refused.is_empty() { are_written(instructions, entries[..index], comments) }
     invariant every at, _ in instructions { positions.get(comments[at].id) == at }
 
     if entry.parent.is_empty() { continue }
     line_number = entry.line_number
 
     (at, instruction) = instruction_in(entry, positions, comments) catch problem {
-      fail InvalidRow { line_number, problem }
+      refused.push(InvalidRow { line_number, problem })
+      continue
     }
 
     if instructions.has(at) {
-      fail InvalidRow { line_number, problem: :already_decided(comments[at].id) }
+      refused.push(InvalidRow { line_number, problem: :already_decided(comments[at].id) })
+    } else {
+      instructions[at] = instruction
     }
-
-    instructions[at] = instruction
   }
 
+  if not refused.is_empty() { fail Refused { rows: refused } }
   instructions
 }
 

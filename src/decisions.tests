@@ -16,7 +16,13 @@ fn read(file: Str) -> Map<Size, Instruction> {
 }
 
 fn refusal(file: Str) -> Text {
-  _ = read(file) catch e { return "{e}" }
+  _ = read(file) catch e {
+    return match e {
+      InvalidRow(damage) => "{damage}"
+      Refused(refused) => refused.rows.map(row => "{row}").join("\n")
+    }
+  }
+
   "accepted"
 }
 
@@ -42,8 +48,13 @@ test "a row with no parent is ignored, whatever its reply is" {
 test "an id has one spelling" {
   form = each("0N", "+N", " N", "N ", "N.0", "#N", "N N", "Ne0", "N0000000000000000000")
   (reply, parent) = (form.replace("N", "4"), form.replace("N", "9"))
-  expect read("reply,parent\n{reply},9") fails InvalidRow { problem: :bad_reply(_), .. }
-  expect read("reply,parent\n4,{parent}") fails InvalidRow { problem: :bad_parent(_), .. }
+  expect read("reply,parent\n{reply},9") fails Refused {
+    rows: [InvalidRow { problem: :bad_reply(_), .. }],
+  }
+
+  expect read("reply,parent\n4,{parent}") fails Refused {
+    rows: [InvalidRow { problem: :bad_parent(_), .. }],
+  }
 }
 
 test "a row that can't be true is refused, with what's wrong" {
@@ -79,7 +90,8 @@ test "a row that can't be true is refused, with what's wrong" {
 test "a refusal names the line on which its row begins" {
   row = each("\"a\nb\",4,3", "\"a\nb\",4", "\"a\nb\",4,9,", "\"a\nb\"c,4,9", "\"a\nb,4,9")
   file = "note,reply,parent\n\n\"a\nb\",-2,lost\n\n{row}\n"
-  expect read(file.replace("\n", each("\n", "\r\n"))) fails InvalidRow { line_number: 6, .. }
+  expect refusal(file.replace("\n", each("\n", "\r\n"))).lines() is [only]
+    and only.starts_with("line 6: ")
 }
 
 test "the header needs each of the two columns once" {

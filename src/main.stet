@@ -31,10 +31,12 @@ data DoubtOptions {
 
 Command is cli.Cli
 
-type Failure { message: LogLine }
+type Failure { messages: List<LogLine> }
+
+fn Failure.new(take message: LogLine) -> Failure { Failure { messages: [message] } }
 
 fn read_text(file: cli.File) -> Text {
-  io.read_text(file.path()) catch e { fail Failure { message: "{e}" } }
+  io.read_text(file.path()) catch e { fail Failure("{e}") }
 }
 
 fn read_archive(file: cli.File) -> Archive {
@@ -43,14 +45,12 @@ fn read_archive(file: cli.File) -> Archive {
   }
 
   text = read_text(file)
-  Archive(comments.parse(text) catch e { fail Failure { message: "{file}: {e}" } })
+  Archive(comments.parse(text) catch e { fail Failure("{file}: {e}") })
 }
 
 fn read_nicknames(file: cli.File) -> Nicknames {
   text = read_text(file)
-  Nicknames.parse(text) catch e {
-    fail Failure { message: system.unquoted_line("{file}: {e}") }
-  }
+  Nicknames.parse(text) catch e { fail Failure(system.unquoted_line("{file}: {e}")) }
 }
 
 fn read_decisions(given: cli.File?, archive: Archive) -> Map<Size, Instruction> {
@@ -58,15 +58,18 @@ fn read_decisions(given: cli.File?, archive: Archive) -> Map<Size, Instruction> 
 
   file = given else return Map()
   text = read_text(file)
-  decisions.parse(text, archive.comments) catch e { fail Failure { message: "{file}: {e}" } }
+  decisions.parse(text, archive.comments) catch e {
+    fail match e {
+      decisions.InvalidRow(damage) => Failure("{file}: {damage}")
+      decisions.Refused(refused) => Failure { messages: refused.rows.map(row => "{file}: {row}") }
+    }
+  }
 }
 
 fn print(output: Str) {
   claim if succeeds { io.printed() == output.bytes }
 
-  io.with_stdout(add => add(output)) catch e {
-    fail Failure { message: "the output is incomplete: {e}" }
-  }
+  io.with_stdout(add => add(output)) catch e { fail Failure("the output is incomplete: {e}") }
 }
 
 fn print_trees(
@@ -132,5 +135,8 @@ fn run(command: Command) -> u8 {
 
 fn main() -> u8 {
   command = cli.read<Command>("rethread", reject_repeats: true) catch e { return cli.report(e) }
-  run(command) catch failure { io.report(2, "rethread: {failure.message}") }
+  run(command) catch failure {
+    for message in failure.messages { Log.line("rethread: {message}") }
+    2
+  }
 }
