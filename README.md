@@ -222,6 +222,9 @@ For any decisions, once each row's `reply` and `parent` cells have been read fro
   earlier candidate, the reply stays uncertain and nothing about it changes.
 - The rows that have a parent are accepted exactly when each could be true and no two are about the
   same reply. The decisions are then just what they say.
+- Otherwise the refused rows are just those that can't be true, or whose reply an accepted row above
+  has decided, in the file's order. Without them, the rest are accepted. Printing a line for each is
+  only tested.
 - The worksheet has one row for each uncertain or decided reply, and no others. Given back unedited
   with the same export, it makes the same decisions, with each `latest` now the id that it picked, if
   any. Writing its rows out as CSV, and reading that CSV, is only tested.

@@ -86,6 +86,32 @@ pub spec fn are_written(
     }
 }
 
+spec fn Entry.could_be_true(self, comments: [Comment]) -> Bool {
+  any at: Size {
+    any instruction: Instruction {
+      @says(at, instruction, comments) and rules.can_follow(instruction, comments, comments[at])
+    }
+  }
+}
+
+// A row with a parent is refused if it can't be true, or if one above it that can has its reply.
+spec fn is_refused(entry: Entry, above: [Entry], comments: [Comment]) -> Bool {
+  not entry.parent.is_empty()
+    and (not entry.could_be_true(comments)
+      or any other in above { other.reply == entry.reply and other.could_be_true(comments) })
+}
+
+spec fn refused_lines(entries: [Entry], comments: [Comment]) -> [Int] {
+  claim every index, entry in entries {
+    if is_refused(entry, entries[..index], comments) { result.has(entry.line_number) }
+  }
+
+  last = entries.last() else return []
+  above = entries[..entries.size - 1]
+  refused_lines(above, comments)
+    + if is_refused(last, above, comments) { [last.line_number] } else { [] }
+}
+
 // Returns each instruction by the position of its reply. A damaged file fails with its first
 // damage, before any row is judged.
 pub fn parse(file: Str, comments: [Comment]) -> Map<Size, Instruction> {
@@ -146,12 +172,30 @@ pub fn resolve(entries: [Entry], comments: [Comment]) -> Map<Size, Instruction> 
     }
   }
 
+  // The rows that are named are just those that are refused, in order.
+  spec lines = refused_lines(entries, comments)
+  claim if comments.all_distinct(comment => comment.id) {
+    succeeds == lines.is_empty()
+      and if fails Refused { rows } { rows.map(row => row.line_number) == lines }
+  }
+
   positions = index_by_id(comments)
   var instructions = Map<Size, Instruction>(), refused = List<InvalidRow>()
   for index, entry in entries {
     invariant rules.are_possible(instructions, comments)
     invariant if refused.is_empty() { are_written(instructions, entries[..index], comments) }
     invariant every at, _ in instructions { positions.get(comments[at].id) == at }
+    invariant if comments.all_distinct(comment => comment.id) {
+      refused.map(row => row.line_number) == refused_lines(entries[..index], comments)
+    }
+
+    invariant if comments.all_distinct(comment => comment.id) {
+      every at in 0..comments.size {
+        instructions.has(at) == any other in entries[..index] {
+          is_id_of(other.reply, at, comments) and other.could_be_true(comments)
+        }
+      }
+    }
 
     if entry.parent.is_empty() { continue }
     line_number = entry.line_number
@@ -170,6 +214,30 @@ pub fn resolve(entries: [Entry], comments: [Comment]) -> Map<Size, Instruction> 
 
   if not refused.is_empty() { fail Refused { rows: refused } }
   instructions
+}
+
+// One round of mending is enough: without the rows that a run names, the rest are accepted.
+pub proof fn rest_is_accepted(entries: [Entry], comments: [Comment], rest: [Entry]) {
+  require comments.all_distinct(comment => comment.id)
+  require resolve(entries, comments) fails Refused { rows }
+    and rest == entries.filter(entry => not rows.any(row => row.line_number == entry.line_number))
+  claim resolve(rest, comments) succeeds
+
+  lines = refused_lines(entries, comments)
+  prove rest == entries.filter(entry => not lines.has(entry.line_number))
+  none_is_left(entries, lines, comments)
+}
+
+proof fn none_is_left(entries: [Entry], deleted: [Int], comments: [Comment]) {
+  rest = entries.filter(entry => not deleted.has(entry.line_number))
+
+  require every index, entry in entries {
+    if is_refused(entry, entries[..index], comments) { deleted.has(entry.line_number) }
+  }
+
+  claim refused_lines(rest, comments).is_empty()
+
+  if not entries.is_empty() { none_is_left(entries[..entries.size - 1], deleted, comments) }
 }
 
 spec fn is_index_of(positions: Map<Int, Size>, comments: [Comment]) -> Bool {
