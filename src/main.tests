@@ -301,6 +301,27 @@ test "a repeated id is refused by every command, and nothing is printed" with sc
   })
 }
 
+test "the nickname table's unknown columns may share a name, but its own may not" with scenarios {
+  command = "{each("trees", "doubts", "compare")} comments nicknames"
+  with_thread([(1, "a", 2, "同意"), (1, "b", 3, "回复 甲：「同意」为什么")], () => {
+    expected = run_command(command)
+    expect expected.exit_code == 0
+    write_file(
+      "nicknames",
+      """
+        note,author,since,note,nickname
+        旧表,a,2015-01-01T00:00:00Z,,甲
+        ,b,2015-01-01T00:00:00Z,"改过,一次",乙
+        """,
+    )
+    expect run_command(command) == expected
+
+    again = each("author", "since", "nickname")
+    write_file("nicknames", "author,since,nickname,{again}\na,2015-01-01T00:00:00Z,甲,丁\n")
+    expect run_command(command) == refusal("nicknames: two columns have the same name, on line 1")
+  })
+}
+
 test "a missing operand is refused" with scenarios {
   with_sample(() => { expect run_command("trees comments").exit_code == 2 })
 }
