@@ -44,3 +44,32 @@ test "two changes at the same moment both count" {
   tied = Nicknames.parse(table_text + "\nu2,1970-01-01T00:30:00Z,小红\n")
   expect tied.was_called("u2", each("小明", "小红"), minute(50), minute(50))
 }
+
+// A column that's put into the table at some place, with this in each of its rows.
+data Extra { name: ExtraName, place: u8, cell: Text }
+type ExtraName = note | blank | other(Text)
+type Extras = List<Extra> where it.size <= 6
+
+test "any extra columns make no difference, unless one has a name that's used" (extras: Extras) {
+  // A leap second makes the table be read a second time.
+  since = each("2015-06-30T23:59:59.999999Z", "2015-06-30T23:59:60Z")
+  var header: List<Text> = ["author", "since", "nickname"], row: List<Text> = ["u1", since, "甲"]
+  for extra in extras {
+    at = Int(extra.place) % (header.size + 1)
+    row.insert(at, extra.cell)
+    header.insert(at, match extra.name {
+      :note => "note"
+      :blank => ""
+      :other(name) => name
+    })
+  }
+
+  var text = ""
+  for cells in [header, row] { csv.add_exact_row(edit text, cells, ',') }
+  if header.count(name => name == "author" or name == "since" or name == "nickname") > 3 {
+    expect Nicknames.parse(text) fails csv.ParseError { kind: :duplicate_column, .. }
+  } else {
+    expect Nicknames.parse(text).by_author
+      == Nicknames.parse("author,since,nickname\nu1,{since},甲\n").by_author
+  }
+}
