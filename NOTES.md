@@ -62,7 +62,8 @@
   `2015-06-30 12:00:00 UTC`. In both files, a 60th second is refused unless it ends June or December
   in UTC.
 - A damaged line, a repeated id or text that isn't Unicode fails the run before anything is printed.
-  Unknown fields and columns are ignored.
+  Unknown fields and columns are ignored, whatever their names. A second `author`, `since` or
+  `nickname` column in the table is refused.
 - In the decisions file, an id is written just as the program prints it, and `lost`, `latest` and
   `plain` are in lower case. So `07`, `+7`, `7.0`, `#7`, `Lost` and a cell with a space in it are
   refused.

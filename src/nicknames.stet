@@ -1,5 +1,6 @@
 // The table of nickname changes.
 import csv
+import system
 import ./leap_seconds
 import ./record
 import ./width
@@ -44,10 +45,24 @@ pub fn Nicknames.new(changes: [Change]) -> Nicknames {
 data WrittenTime { since: Text }
 WrittenTime is csv.Csv
 
+// Columns that aren't used may share a name. By default, a row would be limited to 1 MiB.
+const table_options = csv.Options {
+  header_rules: csv.HeaderRules { duplicate_names: :first },
+  max_row_bytes: system.no_limit,
+}
+
+fn refuse_repeated_columns(table_text: Str) {
+  var reader = csv.reader(table_text, ',')
+  if not reader.next() { return }
+  if csv.column_names<Change>().any(used => reader.row.count(name => name == used) > 1) {
+    fail csv.ParseError { line: reader.line, kind: :duplicate_column }
+  }
+}
+
 pub fn Nicknames.parse(table_text: Str) -> Nicknames {
   // Each row is kept as it was decoded, unless it's moved to just before the second that it was in.
   claim if succeeds {
-    any csv.decode<Change>(text, _, _) returned rows {
+    any csv.decode_with<Change>(text, _, _, _) returned rows {
       text == table_text and result.rows.size == rows.size and every at, row in rows {
         result.rows[at] == row
           or result.rows[at] == Change { ..row, since: row.since.round_down(1s) - 1us }
@@ -55,13 +70,15 @@ pub fn Nicknames.parse(table_text: Str) -> Nicknames {
     }
   }
 
-  changes = csv.decode<Change>(table_text, ',')
+  refuse_repeated_columns(table_text)
+  changes = csv.decode_with<Change>(table_text, table_options)
   if not changes.any(change => leap_seconds.could_be_one(change.since)) {
     return Nicknames(changes)
   }
 
   // A blank row such as `,,` is skipped as a Change, but not as a WrittenTime.
-  written = csv.decode<WrittenTime>(table_text, ',').filter(row => not row.since.is_empty())
+  written =
+    csv.decode_with<WrittenTime>(table_text, table_options).filter(row => not row.since.is_empty())
   Nicknames(List.filled_by(changes.size, at => Change {
     ..changes[at],
     since: leap_seconds.corrected(changes[at].since, written[at].since),

@@ -73,3 +73,8 @@ test "any extra columns make no difference, unless one has a name that's used" (
       == Nicknames.parse("author,since,nickname\nu1,{since},甲\n").by_author
   }
 }
+
+test "a row may be longer than the library's default limit" {
+  long = "author,since,nickname,note\nu1,2015-06-30T23:59:60Z,甲,{"x".repeat(2 << 20)}\n"
+  expect Nicknames.parse(long).current("u1") == "甲"
+}
