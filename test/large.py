@@ -119,6 +119,28 @@ def check_latest(site):
         assert code == 0 and run(*command, "--decisions", "latest") == (0, lines)
 
 
+def check_stale_rows(site):
+    """Decides that every reply is plain, and carries that over to an export that lost half."""
+    replies = [id for id, (parent, _) in enumerate(site.truths) if parent is not None]
+    Path("decisions").write_text("reply,parent\n" + "".join(f"{id},plain\n" for id in replies))
+    site.comments = site.comments[::2]
+    write_export(site)
+    arguments = [os.environ["PROGRAM"], "doubts", "comments", "nicknames", "--decisions=decisions"]
+    done = subprocess.run(arguments, capture_output=True, text=True, timeout=60 * SCALE)
+    assert (done.returncode, done.stdout) == (2, "")
+    assert done.stderr.splitlines() == [
+        f"rethread: decisions: line {line}: there's no comment {id} in the export"
+        for line, id in enumerate(replies, start=2)
+        if id % 2
+    ]
+
+    rest = [id for id in replies if id % 2 == 0]
+    Path("decisions").write_text("reply,parent\n" + "".join(f"{id},plain\n" for id in rest))
+    code, lines = run("trees", "--json", "--decisions", "decisions")
+    words = {row["id"]: row["words"] for row in map(json.loads, lines)}
+    assert code == 0 and words == {each["id"]: each["text"] for each in site.comments}
+
+
 def busy_site(size):
     site, threads = Site(authors=1000), {}
     for _ in range(size):
@@ -163,3 +185,4 @@ assert check(popular_comment(50_000 * SCALE), readers_differ=False) == 0
 check_decisions(busy_site(50_000 * SCALE))
 check_decisions(popular_comment(25_000 * SCALE))
 check_latest(busy_site(50_000 * SCALE))
+check_stale_rows(busy_site(50_000 * SCALE))
