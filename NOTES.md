@@ -1,10 +1,7 @@
 # Notes
 
 ## Open questions
-- What should `latest` do about a candidate with the reply's own timestamp? Its ticket asks for the
-  most recent candidate, whatever the doubt, but rule 1 says that a parent is earlier. Rule 1 wins for
-  now: `latest` passes over such a candidate and takes the most recent earlier one. If there's none,
-  as in every `same_time` doubt, the reply stays uncertain and the run goes on.
+None.
 
 ## Rules that must always hold
 1. A reply's parent is always an earlier comment under the same answer, around a leap second too,
@@ -15,20 +12,18 @@
 3. Each author's own words survive character for character: `pasted` plus `words` is the record,
    whatever the decisions file says. In a `no_match` reply, or one decided as `lost`, `words` ends
    with all that the author wrote after the site's quotation, whatever the lost comment said.
-4. Nobody is shown answering the wrong comment, so long as the right one is in the export, its
-   author's nicknames are in the table, and no decision says otherwise.
+4. Nobody is shown answering the wrong comment, so long as the right one is in the export as it was
+   when quoted, its author's nicknames are in the table, and no decision says otherwise.
 5. Every comment appears in the trees exactly once, whatever the decisions file says.
 6. The comparison reports every field on which the old reader and the new one differ.
 7. A decision changes only its own reply. Every other comment keeps its kind, parent, doubt,
    candidates and words.
 8. Giving the worksheet back unedited yields the same trees as the decisions that it was made with.
 9. A reply that's settled by `latest` goes under one of its own candidates, and is marked as decided.
-10. A decisions file without `latest` gives the trees and worksheet that it gave before that word
-    was allowed.
-11. A comment that's decided as `plain` has its whole record as `words`, changes no other comment,
+10. A comment that's decided as `plain` has its whole record as `words`, changes no other comment,
     and stays so when the worksheet is given back.
-12. The outline hides a decided reply's quotation only if its parent fits, by nickname too.
-13. Deleting just the refused rows that a run names leaves a decisions file that's accepted.
+11. The outline hides a decided reply's quotation only if its parent fits, by nickname too.
+12. Deleting just the refused rows that a run names leaves a decisions file that's accepted.
 
 ## Other rules
 - The old Python module defines the format, including the length of a quotation.
@@ -71,6 +66,7 @@
 - `latest` is the reply's most recent candidate that's earlier than it, and the one with the highest
   id if several share that time. A parent that was found is the one candidate. The reply is then
   placed, cut and shown as if that id had been written, in the worksheet too.
+- A `same_time` reply can't be put under its one candidate, by `latest` or by its id.
 - If `latest` comes to no comment, the reply stays uncertain, and its `parent` in the worksheet is
   empty. The row is still checked like one with `lost`, so a second row for that reply is refused as
   "already decided".
@@ -80,5 +76,5 @@
 - A damaged decisions file reports its first damage and nothing else, not even a refused row above
   it. A row with several faults is named once, for the first, and its `reply` is checked first.
 - The worksheet's "last three candidates" are the last in its `candidates` cell, so those with the
-  highest ids.
+  highest ids. They may leave out the one that `latest` picks, and show no author or time.
 - `--decisions` is refused a second time even if it names the same file. `--json` may be repeated.

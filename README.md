@@ -39,11 +39,19 @@ With `--json`, each comment is a line whose `kind` is `comment`, `reply` (with a
       new: "明明就是！"
     The readers agree on 9 of 11 comments.
 
-The exit code is 1 if `compare` finds a difference, and 2 for bad input or lost output.
+It doesn't say which replies are uncertain. So the readers can agree and both be wrong, as when they
+cut a lost parent's nested quotation.
+
+The exit code is 1 if `compare` finds a difference, and 2 for bad input or lost output. If its Python
+process is killed, it may print no result and exit with 101.
 
 A million comments take about ten seconds and a gigabyte. An uncertain reply lists all its
 candidates, which can cost more: two people who answer each other 5,000 times make 40 MB of output.
-Deciding every reply about doubles the time.
+Such a crowded answer can cost the square of its size, and more if its authors have thousands of rows
+in the nickname table. Deciding every reply about doubles the time.
+
+The outline shows each author's latest nickname. If one has changed hands, a reply can seem to be
+under the wrong comment, and two accounts with one nickname look alike. JSON has the accounts.
 
 ## Settling replies
 `doubts` prints a worksheet, with a row for each uncertain reply. `choices` shows its last three
@@ -132,7 +140,8 @@ has another form, an id isn't in the export, the comment isn't a reply or was al
 the parent is under another answer or isn't earlier. One run names every such row, in order, and
 judges each as if the refused rows above it weren't there. A damaged file reports just its first
 damage. A spreadsheet may round long ids, so import `reply` and `parent` as text if yours have more
-than 11 digits.
+than 11 digits. A slip that could be true is accepted, as when a file that's cut short ends with
+`30,1` for `30,12`.
 
 **If a newer export lacks a comment that a decision names,** the file is refused, since that can't be
 told from a mistyped id. Keep a copy of the sheet, and check each named row against the older export.

@@ -1,5 +1,8 @@
 # Reviews
 
+Each review describes the commit that it names. The owner has since settled all of their questions,
+and README.md and NOTES.md say what holds today.
+
 ## 2027-01-08, of 9e9079e
 
 One minor bug, and one promise that's too wide. Nothing wrong was found in `latest`.
