@@ -159,7 +159,7 @@ fn column_named(name: Str, header: [Text], line_number: Int) -> Size {
   column
 }
 
-pub fn resolve(entries: [Entry], comments: [Comment]) -> Map<Size, Instruction> {
+pub fn resolve(entries: [Entry], comments: [Comment]) -> Map<Size, Instruction> fails Refused {
   claim if succeeds { rules.are_possible(result, comments) }
   claim if succeeds { are_written(result, entries, comments) }
 
