@@ -1,9 +1,8 @@
-import ./made_up { minute }
+import ./made_up { monologue, said }
 
 // The positions of the texts, all under answer 1, that a record under `answer` quotes.
 fn quoted(texts: [Text], reply: Str, answer: Int = 1) -> List<Size> {
-  archive =
-    Archive(texts.map(text => Comment { id: 1, answer: 1, author: "u1", posted: minute(0), text }))
+  archive = Archive(monologue(texts))
   record.readings(reply).flat_map(reading => archive.quoted_by(answer, reading))
 }
 
@@ -29,12 +28,8 @@ test "some authors' comments are found once each, whether they or the authors ar
   posts: List<(Bool, u8)>,
   wanted: List<u8>,
 ) {
-  archive = Archive(posts.map(((agrees, author)) => Comment {
-    id: 1,
-    answer: 1,
-    author: "u{author % 8}",
-    posted: minute(0),
-    text: if agrees { "同意" } else { "反对" },
+  archive = Archive(posts.map(((agrees, author)) => {
+    said(1, "u{author % 8}", 0, if agrees { "同意" } else { "反对" })
   }))
 
   authors = Set.of(wanted.map(author => "u{author % 8}"))

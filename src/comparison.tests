@@ -1,18 +1,7 @@
-import ./comments { Comment }
-import ./made_up { minute }
+import ./made_up { monologue, three_authors }
 
-// The report on records that 甲 posted one after another.
 fn report(records: [Text]) -> Text {
-  export = List.filled_by(records.size, at => Comment {
-    id: at + 1,
-    answer: 1,
-    author: "u1",
-    posted: minute(at),
-    text: records[at],
-  })
-
-  nicknames = Nicknames.parse("author,since,nickname\nu1,1970-01-01T00:00:00Z,甲\n")
-  render(compare(Archive(export), nicknames), records.size)
+  render(compare(Archive(monologue(records)), Nicknames.parse(three_authors)), records.size)
 }
 
 test "the readers agree on ordinary replies" {

@@ -1,17 +1,13 @@
-import ./made_up { minute }
-
-fn said(id: Int, at: Int, text: Str, answer: Int = 1) -> Comment {
-  Comment { id, answer, author: "u1", posted: minute(at), text }
-}
+import ./made_up { said }
 
 // Neither the ids nor the positions are in order of time.
 fn read(file: Str) -> Map<Size, Instruction> {
   parse(file, [
-    said(4, 2, "回复 甲：「问」答"),
-    said(9, 1, "问"),
-    said(-2, 3, "回复 甲：「问」再答"),
-    said(3, 2, "同时"),
-    said(5, 1, "问", answer: 2),
+    said(4, "u1", 2, "回复 甲：「问」答"),
+    said(9, "u1", 1, "问"),
+    said(-2, "u1", 3, "回复 甲：「问」再答"),
+    said(3, "u1", 2, "同时"),
+    said(5, "u1", 1, "问", answer: 2),
   ])
 }
 

@@ -3,16 +3,13 @@ import csv
 import time
 import ./archive { Archive }
 import ./comments
+import ./made_up { posted }
 import ./nicknames { Nicknames }
 import ./parents
 
-fn line(id: Int, posted: Str, text: Str) -> Text {
-  `{"answer":1,"author":"u1",` + "\"id\":{id},\"posted\":\"{posted}\",\"text\":\"{text}\"}\n"
-}
-
 fn table_of(since: Str) -> Text { "author,since,nickname\nu1,{since},甲\n" }
 
-fn in_export(written: Str) -> Moment { comments.parse(line(1, written, "问"))[0].posted }
+fn in_export(written: Str) -> Moment { comments.parse(posted(1, "u1", written, "问"))[0].posted }
 
 // Whether the table reads this time as just that moment.
 fn is_in_table(written: Str, moment: Moment) -> Bool {
@@ -60,8 +57,8 @@ test "no reply gets a parent that was posted at its own time or later" {
 
   (first, second) = (each(0..in_order.size), each(0..in_order.size))
   (comment, reply) = (in_order[first], in_order[second])
-  export = line(1, spelled(comment.0, comment.1, comment.2, each(0, 480)), "问")
-    + line(2, spelled(reply.0, reply.1, reply.2, each(0, -210)), "回复 甲：「问」答")
+  export = posted(1, "u1", spelled(comment.0, comment.1, comment.2, each(0, 480)), "问")
+    + posted(2, "u1", spelled(reply.0, reply.1, reply.2, each(0, -210)), "回复 甲：「问」答")
   names = Nicknames.parse(table_of("2015-01-01T00:00:00Z"))
   if parents.recover(Archive(comments.parse(export)), names, 1)?.parent == :found(0) {
     expect first < second
@@ -82,7 +79,8 @@ test "a leap second is found however it's spelled" {
 }
 
 test "JSON's escapes don't hide a leap second" {
-  expect in_export(`2015-06-30T23:59\u003a\u00360Z`) == utc("2015-06-30T23:59:59.999999Z")
+  line = `{"id":1,"answer":1,"author":"u1","posted":"2015-06-30T23:59\u003a\u00360Z","text":"问"}`
+  expect comments.parse(line)[0].posted == utc("2015-06-30T23:59:59.999999Z")
 }
 
 test "the table takes more spellings than the export" {

@@ -1,15 +1,9 @@
 import ./archive { Archive }
-import ./made_up { minute }
-
-const nicknames_table = "author,since,nickname\nu1,1970-01-01T00:00:00Z,甲\n"
-
-fn said(id: Int, text: Str) -> Comment {
-  Comment { id, answer: 1, author: "u1", posted: minute(1), text }
-}
+import ./made_up { monologue, said, three_authors }
 
 test "comments with the same time are shown by id, and neither is the other's parent" {
-  thread = [said(2, "回复 甲：「问」答"), said(1, "问")]
-  names = Nicknames.parse(nicknames_table)
+  thread = [said(2, "u1", 1, "回复 甲：「问」答"), said(1, "u1", 1, "问")]
+  names = Nicknames.parse(three_authors)
   expect render(trees.rebuild(Archive(thread), names), thread, names).lines() == [
     "answer 1",
     "  #1 甲: 问",
@@ -19,7 +13,7 @@ test "comments with the same time are shown by id, and neither is the other's pa
 
 test "indentation stops growing at 20 levels" {
   node = Node { at: 0, depth: each(19, 20, 1000), reply: none }
-  expect render([node], [said(1, "问")], Nicknames.parse(nicknames_table))
+  expect render([node], [said(1, "u1", 1, "问")], Nicknames.parse(three_authors))
     == "answer 1\n{" ".repeat(40)}#1 甲: 问\n"
 }
 
@@ -29,25 +23,23 @@ test "characters that could break a line or reorder it are spelled out, and no o
 }
 
 test "candidates are listed by id, whatever order the export has them in" {
-  thread = [said(10, "问"), said(9, "问"), said(11, "回复 甲：「问」答")]
-  names = Nicknames.parse(nicknames_table)
+  thread = [said(10, "u1", 1, "问"), said(9, "u1", 1, "问"), said(11, "u1", 1, "回复 甲：「问」答")]
+  names = Nicknames.parse(three_authors)
   expect render(trees.rebuild(Archive(thread), names), thread, names).lines()[3]
     == "  #11 甲 → uncertain (#9, #10 fit equally well): 回复 甲：「问」答"
 }
 
 test "a decided reply is marked, and takes its branch with it" {
-  records = [
+  thread = monologue([
     "问",
     "别的",
     "回复 甲：「问」答",
     "回复 甲：「回复 甲：「问」答」好",
     "回复 甲：「别的」嗯",
     "回复 甲：「问」再答",
-  ]
-  thread =
-    List.filled_by(records.size, at => Comment { ..said(at + 1, records[at]), posted: minute(at) })
+  ])
 
-  names = Nicknames.parse(nicknames_table)
+  names = Nicknames.parse(three_authors)
   nodes = trees.rebuild(Archive(thread), names, Map.of_pairs([
     (2, :exactly(:answered(1))),
     (5, :exactly(:lost)),
