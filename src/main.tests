@@ -1,64 +1,13 @@
 // These tests run the real main on a simulated machine.
 import json
-import server/scenarios { CommandResult, run_command, write_file }
+import server/scenarios { CommandResult, read_file, run_command, write_file }
+import ./commands { printed, refusal, run_deciding, with_files, with_thread }
 import ./comments { Comment }
-import ./made_up { Fragment, minute, text_of }
+import ./made_up { Fragment, monologue, posted, said, text_of, three_authors }
 import ./rows { Row }
 
 const sample_comments: Str = embed "../sample/comments.jsonl"
 const sample_nicknames: Str = embed "../sample/nicknames.csv"
-
-fn with_sample(scene: fn()) {
-  scenarios.run(
-    main,
-    autostart: false,
-    files: [("comments", sample_comments), ("nicknames", sample_nicknames)],
-    scene,
-  )
-}
-
-// 甲 posts each of these records under answer 1, a minute apart. Their ids start at 1.
-fn with_records(records: [Text], scene: fn()) {
-  var export = ""
-  for at, text in records {
-    export.add(
-      json.encode(Comment { id: at + 1, answer: 1, author: "u1", posted: minute(at), text }) + "\n"
-    )
-  }
-
-  with_sample(() => {
-    write_file("comments", export)
-    write_file("nicknames", "author,since,nickname\nu1,1970-01-01T00:00:00Z,甲\n")
-    scene()
-  })
-}
-
-// A line of the export, with its time as it's written there.
-fn posted(id: Int, author: Str, time: Str, text: Str, answer: Int = 1) -> Text {
-  json.object()
-    .put("id", id)
-    .put("answer", answer)
-    .put("author", author)
-    .put("posted", time)
-    .put("text", text)
-    .finish()
-}
-
-const three_authors = """
-  author,since,nickname
-  u1,2015-01-01T00:00:00Z,甲
-  u2,2015-01-01T00:00:00Z,乙
-  u3,2015-01-01T00:00:00Z,丙
-
-  """
-
-fn with_export(lines: [Text], scene: fn()) {
-  with_sample(() => {
-    write_file("comments", lines.join("\n"))
-    write_file("nicknames", three_authors)
-    scene()
-  })
-}
 
 test "the sample's trees" with scenarios {
   expected = """
@@ -77,19 +26,19 @@ test "the sample's trees" with scenarios {
       #12 明月几时有 → uncertain (no comment fits): 回复 茶叶蛋：「这条后来删了」别删啊……
 
     """
-  with_sample(() => {
+  with_files(sample_comments, sample_nicknames, () => {
     expect run_command("trees comments nicknames") == CommandResult { stdout: expected }
   })
 }
 
 test "an empty export has no trees" with scenarios {
-  with_records([], () => {
+  with_thread(monologue([]), () => {
     expect run_command("trees comments nicknames") == CommandResult {}
   })
 }
 
 test "a comment can't forge a line or control the terminal" with scenarios {
-  with_records(["好\n  #2 乙: \u{1b}[2J"], () => {
+  with_thread(monologue(["好\n  #2 乙: \u{1b}[2J"]), () => {
     expect run_command("trees comments nicknames").stdout.lines()
       == ["answer 1", `  #1 甲: 好\n  #2 乙: \u001b[2J`]
   })
@@ -97,15 +46,14 @@ test "a comment can't forge a line or control the terminal" with scenarios {
 
 test "an author who isn't in the table is shown by account, and replies to them are uncertain"
     with scenarios {
-  with_records(["问", "回复 甲：「问」答"], () => {
-    write_file("nicknames", "author,since,nickname\n")
+  with_thread(monologue(["问", "回复 甲：「问」答"]), "author,since,nickname\n", () => {
     expect run_command("trees comments nicknames").stdout.lines()[2]
       == "  #2 u1 → uncertain (#1 fits, but not its author's nickname): 回复 甲：「问」答"
   })
 }
 
 test "JSON has a row for each kind of comment" with scenarios {
-  with_records(["问", "回复 甲：「问」答", "问", `回复 甲:"问" 再答`], () => {
+  with_thread(monologue(["问", "回复 甲：「问」答", "问", `回复 甲:"问" 再答`]), () => {
     expect run_command("trees comments nicknames --json").stdout.lines() == [
       `{"id":1,"answer":1,"author":"u1","kind":"comment","pasted":"","words":"问"}`,
       `{"id":2,"answer":1,"author":"u1","kind":"reply","parent":1,`
@@ -120,7 +68,8 @@ test "JSON has a row for each kind of comment" with scenarios {
 test "any words come out of the command as they went in" (start: List<Fragment>, rest: Text)
     with scenarios {
   words = text_of(start) + rest
-  with_records(["问", "回复 甲：「问」" + words, `回复 甲:"问" ` + words, "说" + words], () => {
+  thread = monologue(["问", "回复 甲：「问」" + words, `回复 甲:"问" ` + words, "说" + words])
+  with_thread(thread, () => {
     lines = run_command("trees comments nicknames --json").stdout
     expect lines.lines().map(line => json.decode<Row>(line).words)
       == ["问", words, words, "说" + words]
@@ -128,12 +77,12 @@ test "any words come out of the command as they went in" (start: List<Fragment>,
 }
 
 test "a reply to a lost comment keeps its words, whatever marks are in them" with scenarios {
-  export = [
-    posted(2, "u2", "2015-03-01T10:05:00Z", "回复 甲：「他说「好」少了个」吧"),
-    posted(3, "u3", "2015-03-01T10:06:00Z", `回复 甲:"他说:"好" 少了个" 吧`),
+  thread = [
+    said(2, "u2", 5, "回复 甲：「他说「好」少了个」吧"),
+    said(3, "u3", 6, `回复 甲:"他说:"好" 少了个" 吧`),
   ]
 
-  with_export(export, () => {
+  with_thread(thread, () => {
     expect run_command("trees comments nicknames --json").stdout.lines() == [
       `{"id":2,"answer":1,"author":"u2","kind":"uncertain","doubt":"no_match","candidates":[],`
         + `"pasted":"回复 甲：「他说「好」","words":"少了个」吧"}`,
@@ -148,15 +97,15 @@ test "a reply to a lost comment keeps its words, whatever marks are in them" wit
 test "a nested quotation's tail is left in the words only if its comment is lost" with scenarios {
   nested = "回复 乙：「回复 甲：「同意」为什么？」不为什么"
   clipped = "回复 丙：「{"一二三四五六七八九十".repeat(3)}……」"
-  export = [
-    posted(1, "u1", "2015-03-01T10:00:00Z", "同意"),
-    posted(2, "u2", "2015-03-01T10:01:00Z", "回复 甲：「同意」为什么？"),
-    posted(3, "u1", "2015-03-01T10:02:00Z", nested),
-    posted(6, "u1", "2015-03-01T10:02:00Z", nested, answer: 2),
-    posted(8, "u2", "2015-03-01T10:03:00Z", clipped + "太长了", answer: 2),
+  thread = [
+    said(1, "u1", 0, "同意"),
+    said(2, "u2", 1, "回复 甲：「同意」为什么？"),
+    said(3, "u1", 2, nested),
+    said(6, "u1", 2, nested, answer: 2),
+    said(8, "u2", 3, clipped + "太长了", answer: 2),
   ]
 
-  with_export(export, () => {
+  with_thread(thread, () => {
     expect run_command("trees comments nicknames --json").stdout.lines() == [
       `{"id":1,"answer":1,"author":"u1","kind":"comment","pasted":"","words":"同意"}`,
       `{"id":2,"answer":1,"author":"u2","kind":"reply","parent":1,`
@@ -175,19 +124,19 @@ test "a nested quotation's tail is left in the words only if its comment is lost
 
 test "comments are a tie only if they fit by nickname too" with scenarios {
   reply = "回复 甲：「同意」为什么？"
-  export = [
-    posted(1, "u2", "2015-03-01T10:00:00Z", "同意"),
-    posted(2, "u3", "2015-03-01T10:01:00Z", "同意"),
-    posted(4, "u2", "2015-03-01T10:05:00Z", reply),
-    posted(5, "u2", "2015-03-01T10:00:00Z", "同意", answer: 2),
-    posted(7, "u3", "2015-03-01T10:05:00Z", reply, answer: 2),
-    posted(8, "u1", "2015-03-01T10:00:00Z", "同意", answer: 3),
-    posted(9, "u2", "2015-03-01T10:01:00Z", "同意", answer: 3),
-    posted(10, "u1", "2015-03-01T10:02:00Z", "同意", answer: 3),
-    posted(11, "u3", "2015-03-01T10:05:00Z", reply, answer: 3),
+  thread = [
+    said(1, "u2", 0, "同意"),
+    said(2, "u3", 1, "同意"),
+    said(4, "u2", 5, reply),
+    said(5, "u2", 0, "同意", answer: 2),
+    said(7, "u3", 5, reply, answer: 2),
+    said(8, "u1", 0, "同意", answer: 3),
+    said(9, "u2", 1, "同意", answer: 3),
+    said(10, "u1", 2, "同意", answer: 3),
+    said(11, "u3", 5, reply, answer: 3),
   ]
 
-  with_export(export, () => {
+  with_thread(thread, () => {
     expect run_command("trees comments nicknames").stdout.lines() == [
       "answer 1",
       "  #1 乙: 同意",
@@ -206,13 +155,13 @@ test "comments are a tie only if they fit by nickname too" with scenarios {
 }
 
 test "candidates with the wrong nickname are all listed, and the shortest is cut" with scenarios {
-  export = [
-    posted(1, "u2", "2015-03-01T10:00:00Z", "好"),
-    posted(2, "u3", "2015-03-01T10:01:00Z", "好」吧"),
-    posted(4, "u2", "2015-03-01T10:05:00Z", "回复 甲：「好」吧」行"),
+  thread = [
+    said(1, "u2", 0, "好"),
+    said(2, "u3", 1, "好」吧"),
+    said(4, "u2", 5, "回复 甲：「好」吧」行"),
   ]
 
-  with_export(export, () => {
+  with_thread(thread, () => {
     expect run_command("trees comments nicknames --json").stdout.lines() == [
       `{"id":1,"answer":1,"author":"u2","kind":"comment","pasted":"","words":"好"}`,
       `{"id":2,"answer":1,"author":"u3","kind":"comment","pasted":"","words":"好」吧"}`,
@@ -235,7 +184,7 @@ test "a leap second comes before the next second, and is all one time" with scen
     posted(8, "u2", "2015-06-30T23:59:60Z", reply, answer: 4),
   ]
 
-  with_export(export, () => {
+  with_files(export.join(""), () => {
     expect run_command("trees comments nicknames").stdout.lines() == [
       "answer 1",
       "  #2 乙 → uncertain (no comment fits): {reply}",
@@ -259,8 +208,7 @@ test "a nickname that was given up in a leap second is gone by the next" with sc
     posted(2, "u2", "2015-07-01T00:01:00Z", "回复 甲：「同意」为什么？"),
   ]
 
-  with_export(export, () => {
-    write_file("nicknames", three_authors + "u1,2015-06-30T23:59:60.5Z,丁\n")
+  with_files(export.join(""), three_authors + "u1,2015-06-30T23:59:60.5Z,丁\n", () => {
     expect run_command("trees comments nicknames").stdout.lines() == [
       "answer 1",
       "  #1 丁: 同意",
@@ -271,17 +219,13 @@ test "a nickname that was given up in a leap second is gone by the next" with sc
 
 test "compare exits with 1 only if the readers differ" with scenarios {
   (words, exit_code) = each(("答", 0), ("答 ", 1))
-  with_records(["问", "回复 甲：「问」{words}"], () => {
+  with_thread(monologue(["问", "回复 甲：「问」{words}"]), () => {
     expect run_command("compare comments nicknames").exit_code == exit_code
   })
 }
 
-fn refusal(message: Str) -> CommandResult {
-  CommandResult { exit_code: 2, stderr: "rethread: {message}\n" }
-}
-
 test "input that can't be read is refused, and nothing is printed" with scenarios {
-  with_sample(() => {
+  with_files(sample_comments, sample_nicknames, () => {
     expect run_command("trees lost nicknames") == refusal(`"lost": no such file or folder`)
     write_file("bad", `{"id":1}`)
     expect run_command("trees bad nicknames") == refusal(`bad: line 1: "answer": is needed`)
@@ -294,7 +238,7 @@ test "input that can't be read is refused, and nothing is printed" with scenario
 }
 
 test "a repeated id is refused by every command, and nothing is printed" with scenarios {
-  with_sample(() => {
+  with_files(sample_comments, sample_nicknames, () => {
     write_file("twice", sample_comments + sample_comments)
     expect run_command("{each("trees", "doubts", "compare")} twice nicknames")
       == refusal("twice: line 12: there's already a comment 1")
@@ -303,89 +247,56 @@ test "a repeated id is refused by every command, and nothing is printed" with sc
 
 test "the nickname table's unknown columns may share a name, but its own may not" with scenarios {
   command = "{each("trees", "doubts", "compare")} comments nicknames"
-  with_thread([(1, "a", 2, "同意"), (1, "b", 3, "回复 甲：「同意」为什么")], () => {
+  with_thread([said(1, "u1", 2, "同意"), said(2, "u2", 3, "回复 甲：「同意」为什么")], () => {
     expected = run_command(command)
     expect expected.exit_code == 0
     write_file(
       "nicknames",
       """
         note,author,since,note,nickname
-        旧表,a,2015-01-01T00:00:00Z,,甲
-        ,b,2015-01-01T00:00:00Z,"改过,一次",乙
+        旧表,u1,1970-01-01T00:00:00Z,,甲
+        ,u2,1970-01-01T00:00:00Z,"改过,一次",乙
         """,
     )
     expect run_command(command) == expected
 
     again = each("author", "since", "nickname")
-    write_file("nicknames", "author,since,nickname,{again}\na,2015-01-01T00:00:00Z,甲,丁\n")
+    write_file("nicknames", "author,since,nickname,{again}\nu1,1970-01-01T00:00:00Z,甲,丁\n")
     expect run_command(command) == refusal("nicknames: two columns have the same name, on line 1")
   })
 }
 
 test "a missing operand is refused" with scenarios {
-  with_sample(() => { expect run_command("trees comments").exit_code == 2 })
-}
-
-// Each record is posted by its author under its answer, at that minute. Their ids start at 1.
-fn with_thread(posts: [(Int, Str, Int, Str)], scene: fn()) {
-  var export = List<Text>()
-  for at, (answer, author, minutes, text) in posts {
-    export.push(posted(at + 1, author, "2015-06-01T10:{minutes.zero_pad(2)}:00Z", text, answer))
-  }
-
-  with_lettered_authors(export, scene)
-}
-
-fn with_lettered_authors(export: [Text], scene: fn()) {
-  with_sample(() => {
-    write_file("comments", export.join("\n"))
-    write_file("nicknames", three_authors.replace("u1", "a").replace("u2", "b").replace("u3", "c"))
-    scene()
+  with_files(sample_comments, sample_nicknames, () => {
+    expect run_command("trees comments").exit_code == 2
   })
 }
 
-fn run_deciding(command: Str, file: Str) -> CommandResult {
-  write_file("decisions", file)
-  run_command("{command} comments nicknames --decisions decisions")
-}
+const three_ties: List<Comment> = [
+  said(1, "u1", 0, "同意"),
+  said(2, "u2", 1, "回复 甲：「同意」哪一点？"),
+  said(3, "u1", 2, "同意"),
+  said(4, "u2", 3, "回复 甲：「同意」怎么又说一遍？"),
+  said(5, "u1", 4, "回复 乙：「回复 甲：「同意」怎么又说一遍？」手滑了"),
+  said(6, "u3", 5, `回复 甲:"同意" 我也是`),
+  said(7, "u3", 6, "回复 甲：「同意」好"),
+]
 
-fn printed(lines: [Text]) -> CommandResult { CommandResult { stdout: lines.join("\n") + "\n" } }
-
-fn with_three_ties(scene: fn()) {
-  with_thread(
-    [
-      (1, "a", 0, "同意"),
-      (1, "b", 1, "回复 甲：「同意」哪一点？"),
-      (1, "a", 2, "同意"),
-      (1, "b", 3, "回复 甲：「同意」怎么又说一遍？"),
-      (1, "a", 4, "回复 乙：「回复 甲：「同意」怎么又说一遍？」手滑了"),
-      (1, "c", 5, `回复 甲:"同意" 我也是`),
-      (1, "c", 6, "回复 甲：「同意」好"),
-    ],
-    scene,
-  )
-}
-
-fn with_three_doubts(scene: fn()) {
-  with_thread(
-    [
-      (2, "a", 0, "顶"),
-      (2, "a", 1, "顶"),
-      (2, "a", 2, "顶"),
-      (2, "a", 3, "顶"),
-      (2, "b", 4, "回复 甲：「顶」别刷了\n好吗"),
-      (1, "a", 5, "好！"),
-      (1, "b", 5, `回复 甲:"好!" 1,2,3`),
-      (1, "c", 6, "回复 甲：「好！」嗯"),
-      (1, "c", 7, "回复 乙：「删了」别删"),
-    ],
-    scene,
-  )
-}
+const three_doubts: List<Comment> = [
+  said(1, "u1", 0, "顶", answer: 2),
+  said(2, "u1", 1, "顶", answer: 2),
+  said(3, "u1", 2, "顶", answer: 2),
+  said(4, "u1", 3, "顶", answer: 2),
+  said(5, "u2", 4, "回复 甲：「顶」别刷了\n好吗", answer: 2),
+  said(6, "u1", 5, "好！"),
+  said(7, "u2", 5, `回复 甲:"好!" 1,2,3`),
+  said(8, "u3", 6, "回复 甲：「好！」嗯"),
+  said(9, "u3", 7, "回复 乙：「删了」别删"),
+]
 
 test "decided replies go under their parent in the usual order, with their branches"
     with scenarios {
-  with_three_ties(() => {
+  with_thread(three_ties, () => {
     expect run_deciding("trees", "reply,parent\n6,3\n7,\n4,3\n") == printed([
       "answer 1",
       "  #1 甲: 同意",
@@ -401,50 +312,54 @@ test "decided replies go under their parent in the usual order, with their branc
 
 test "a decision moves its own reply's cut, and not that of one just like it" with scenarios {
   reply = "回复 甲：「好」啊」真的"
-  with_thread(
-    [(1, "a", 0, "好"), (1, "a", 1, "好」啊"), (1, "b", 2, reply), (1, "c", 3, reply)],
-    () => {
-      expect run_deciding("trees --json", "reply,parent\n3,2\n") == printed([
-        `{"id":1,"answer":1,"author":"a","kind":"comment","pasted":"","words":"好"}`,
-        `{"id":2,"answer":1,"author":"a","kind":"comment","pasted":"","words":"好」啊"}`,
-        `{"id":3,"answer":1,"author":"b","kind":"decided","parent":2,"doubt":"tie",`
-          + `"candidates":[1,2],"pasted":"回复 甲：「好」啊」","words":"真的"}`,
-        `{"id":4,"answer":1,"author":"c","kind":"uncertain","doubt":"tie","candidates":[1,2],`
-          + `"pasted":"回复 甲：「好」","words":"啊」真的"}`,
-      ])
-    },
-  )
+  thread = [
+    said(1, "u1", 0, "好"),
+    said(2, "u1", 1, "好」啊"),
+    said(3, "u2", 2, reply),
+    said(4, "u3", 3, reply),
+  ]
+
+  with_thread(thread, () => {
+    expect run_deciding("trees --json", "reply,parent\n3,2\n") == printed([
+      `{"id":1,"answer":1,"author":"u1","kind":"comment","pasted":"","words":"好"}`,
+      `{"id":2,"answer":1,"author":"u1","kind":"comment","pasted":"","words":"好」啊"}`,
+      `{"id":3,"answer":1,"author":"u2","kind":"decided","parent":2,"doubt":"tie",`
+        + `"candidates":[1,2],"pasted":"回复 甲：「好」啊」","words":"真的"}`,
+      `{"id":4,"answer":1,"author":"u3","kind":"uncertain","doubt":"tie","candidates":[1,2],`
+        + `"pasted":"回复 甲：「好」","words":"啊」真的"}`,
+    ])
+  })
 }
 
 test "a reply whose decided parent is lost or was edited is cut as for no_match" with scenarios {
-  thread: List<(Int, Str, Int, Str)> = [
-    (1, "a", 0, "他说「好」吧"),
-    (1, "b", 1, "回复 甲：「他说「好」吧」是吗"),
-    (1, "c", 2, "该评论已被修改"),
-    (1, "a", 3, `回复 丙:"原来的话" 不对`),
+  thread = [
+    said(1, "u1", 0, "他说「好」吧"),
+    said(2, "u2", 1, "回复 甲：「他说「好」吧」是吗"),
+    said(3, "u3", 2, "该评论已被修改"),
+    said(4, "u1", 3, `回复 丙:"原来的话" 不对`),
   ]
 
   with_thread(thread, () => {
     expect run_deciding("trees --json", "reply,parent\n2,lost\n4,3\n") == printed([
-      `{"id":1,"answer":1,"author":"a","kind":"comment","pasted":"","words":"他说「好」吧"}`,
-      `{"id":2,"answer":1,"author":"b","kind":"decided","candidates":[1],`
+      `{"id":1,"answer":1,"author":"u1","kind":"comment","pasted":"","words":"他说「好」吧"}`,
+      `{"id":2,"answer":1,"author":"u2","kind":"decided","candidates":[1],`
         + `"pasted":"回复 甲：「他说「好」","words":"吧」是吗"}`,
-      `{"id":3,"answer":1,"author":"c","kind":"comment","pasted":"","words":"该评论已被修改"}`,
-      `{"id":4,"answer":1,"author":"a","kind":"decided","parent":3,"doubt":"no_match",`
+      `{"id":3,"answer":1,"author":"u3","kind":"comment","pasted":"","words":"该评论已被修改"}`,
+      `{"id":4,"answer":1,"author":"u1","kind":"decided","parent":3,"doubt":"no_match",`
         + `"candidates":[],"pasted":"回复 丙:\"原来的话\" ","words":"不对"}`,
     ])
   })
 }
 
 test "a spreadsheet's decisions can overrule a parent that was found" with scenarios {
-  thread: List<(Int, Str, Int, Str)> = [
-    (1, "a", 0, "同意"),
-    (1, "c", 1, "同意"),
-    (1, "b", 2, "回复 甲：「同意」为什么？"),
-    (1, "a", 3, "回复 乙：「回复 甲：「同意」为什么？」不为什么"),
-    (1, "b", 4, "回复 甲：「同意」我不同意"),
-    (1, "a", 5, "回复 丁：「同意」谢谢"),
-    (1, "c", 6, "回复 乙：「删了」别删"),
+  thread = [
+    said(1, "u1", 0, "同意"),
+    said(2, "u3", 1, "同意"),
+    said(3, "u2", 2, "回复 甲：「同意」为什么？"),
+    said(4, "u1", 3, "回复 乙：「回复 甲：「同意」为什么？」不为什么"),
+    said(5, "u2", 4, "回复 甲：「同意」我不同意"),
+    said(6, "u1", 5, "回复 丁：「同意」谢谢"),
+    said(7, "u3", 6, "回复 乙：「删了」别删"),
   ]
 
   sheet = "\u{feff}parent,note,reply\r\nlost,\"甲说过两次,删了一条\",3\r\n2,,5\r\n2,丙曾叫丁,6\r\n"
@@ -465,7 +380,7 @@ test "a spreadsheet's decisions can overrule a parent that was found" with scena
 }
 
 test "a bad decisions file is refused by name, and nothing is printed" with scenarios {
-  with_three_doubts(() => {
+  with_thread(three_doubts, () => {
     expect run_deciding("trees", "reply,parent\n5,4\n7,6\n")
       == refusal("decisions: line 3: comment 6 isn't earlier than reply 7")
     expect run_deciding("trees", "reply,parent\n5,\"4\n")
@@ -482,7 +397,7 @@ test "a bad decisions file is refused by name, and nothing is printed" with scen
 }
 
 test "compare takes no decisions" with scenarios {
-  with_three_ties(() => {
+  with_thread(three_ties, () => {
     refused = run_deciding("compare", "reply,parent\n")
     expect refused.exit_code == 2 and refused.stdout.is_empty()
   })
@@ -490,7 +405,7 @@ test "compare takes no decisions" with scenarios {
 
 test "a second decisions file is refused, and nothing is printed" with scenarios {
   command = each("trees", "doubts")
-  with_three_ties(() => {
+  with_thread(three_ties, () => {
     write_file("monday", "reply,parent\n4,1\n")
     write_file("tuesday", "reply,parent\n6,3\n")
     refused = run_command("{command} comments nicknames --decisions monday --decisions=tuesday")
@@ -514,7 +429,7 @@ test "however decisions files are named, one is used and more are refused" (ment
   }
 
   (monday, tuesday) = ("reply,parent\n4,1\n", "reply,parent\n6,3\n")
-  with_three_ties(() => {
+  with_thread(three_ties, () => {
     write_file("monday", monday)
     write_file("tuesday", tuesday)
     run = run_command("{command}{before} comments nicknames{after}{flags}")
@@ -531,7 +446,7 @@ test "however decisions files are named, one is used and more are refused" (ment
 const sheet_header = "\u{feff}reply,parent,doubt,candidates,record,choices"
 
 test "the worksheet has a row for each uncertain reply" with scenarios {
-  with_three_doubts(() => {
+  with_thread(three_doubts, () => {
     expect run_command("doubts comments nicknames") == printed([
       sheet_header,
       `7,,same_time,6,"回复 甲:""好!"" 1,2,3",#6 好！`,
@@ -542,7 +457,7 @@ test "the worksheet has a row for each uncertain reply" with scenarios {
 }
 
 test "the worksheet carries decisions over" with scenarios {
-  with_three_ties(() => {
+  with_thread(three_ties, () => {
     expect run_deciding("doubts", "reply,parent\n4,3\n2,lost\n") == printed([
       sheet_header,
       "2,lost,,1,回复 甲：「同意」哪一点？,#1 同意",
@@ -554,34 +469,35 @@ test "the worksheet carries decisions over" with scenarios {
 }
 
 test "the worksheet isn't printed if a reply is decided twice, even the same way" with scenarios {
-  with_three_ties(() => {
+  with_thread(three_ties, () => {
     expect run_deciding("doubts", "reply,parent\n4,\n4,3\n6,1\n4,3\n")
       == refusal("decisions: line 5: an earlier row already decided reply 4")
   })
 }
 
 test "a worksheet with no rows still has its header" with scenarios {
-  with_records(["问", "回复 甲：「问」答"].first_items(each(0, 2)).map(text => "{text}"), () => {
+  thread = monologue(["问", "回复 甲：「问」答"].first_items(each(0, 2)).map(text => "{text}"))
+  with_thread(thread, () => {
     expect run_command("doubts comments nicknames") == printed([sheet_header])
   })
 }
 
 test "the worksheet's rows go by time and then id, and its choices by id" with scenarios {
-  said = "问\r\u{1b}"
-  reply = "回复 甲：「{said}」答"
-  export = [
-    posted(10, "u1", "2015-03-01T10:00:00Z", said),
-    posted(9, "u1", "2015-03-01T10:01:00Z", said),
-    posted(-1, "u1", "2015-03-01T10:03:00Z", said),
-    posted(8, "u1", "2015-03-01T10:02:00Z", said),
-    posted(2, "u2", "2015-03-01T10:05:00Z", reply),
-    posted(4, "u2", "2015-03-01T10:04:00Z", reply),
-    posted(3, "u2", "2015-03-01T10:04:00Z", reply),
+  text = "问\r\u{1b}"
+  reply = "回复 甲：「{text}」答"
+  thread = [
+    said(10, "u1", 0, text),
+    said(9, "u1", 1, text),
+    said(-1, "u1", 3, text),
+    said(8, "u1", 2, text),
+    said(2, "u2", 5, reply),
+    said(4, "u2", 4, reply),
+    said(3, "u2", 4, reply),
   ]
 
   shown = `问\u000d\u001b`
   rest = "tie,-1 8 9 10,回复 甲：「{shown}」答,#8 {shown} | #9 {shown} | #10 {shown}"
-  with_export(export, () => {
+  with_thread(thread, () => {
     expect run_deciding("doubts", "reply,parent\n2,10\n4,-1\n")
       == printed([sheet_header, "3,,{rest}", "4,-1,{rest}", "2,10,{rest}"])
   })
@@ -592,7 +508,7 @@ test "whatever a decided reply says, its worksheet can be given back" (
   rest: Text,
 ) with scenarios {
   words = text_of(start) + rest
-  with_records([words, "回复 甲：「问」" + words, `回复 甲:"问" ` + words], () => {
+  with_thread(monologue([words, "回复 甲：「问」" + words, `回复 甲:"问" ` + words]), () => {
     decided = "reply,parent\n2,lost\n3,1\n"
     sheet = run_deciding("doubts", decided)
     expect sheet.exit_code == 0
@@ -602,14 +518,14 @@ test "whatever a decided reply says, its worksheet can be given back" (
 }
 
 test "latest takes each reply's most recent candidate, beside rows that give an id" with scenarios {
-  thread: List<(Int, Str, Int, Str)> = [
-    (1, "a", 0, "同意"),
-    (1, "a", 1, "同意"),
-    (1, "b", 2, "回复 甲：「同意」怎么又说一遍？"),
-    (1, "a", 3, "回复 乙：「回复 甲：「同意」怎么又说一遍？」手滑了"),
-    (1, "a", 4, "同意"),
-    (1, "c", 5, `回复 甲:"同意" 第三遍了`),
-    (1, "c", 6, "回复 甲：「同意」我说的是第一条"),
+  thread = [
+    said(1, "u1", 0, "同意"),
+    said(2, "u1", 1, "同意"),
+    said(3, "u2", 2, "回复 甲：「同意」怎么又说一遍？"),
+    said(4, "u1", 3, "回复 乙：「回复 甲：「同意」怎么又说一遍？」手滑了"),
+    said(5, "u1", 4, "同意"),
+    said(6, "u3", 5, `回复 甲:"同意" 第三遍了`),
+    said(7, "u3", 6, "回复 甲：「同意」我说的是第一条"),
   ]
 
   with_thread(thread, () => {
@@ -628,18 +544,18 @@ test "latest takes each reply's most recent candidate, beside rows that give an 
 
 test "latest goes by the time, and not by the id or how the time is written" with scenarios {
   export = [
-    posted(9, "a", "2015-06-01T18:00:00+08:00", "谢谢"),
-    posted(4, "a", "2015-06-01T10:05:00Z", "谢谢"),
-    posted(7, "a", "2015-06-01T10:02:00Z", "谢谢"),
-    posted(12, "b", "2015-06-01T10:06:00Z", "回复 甲：「谢谢」不客气"),
+    posted(9, "u1", "2015-06-01T18:00:00+08:00", "谢谢"),
+    posted(4, "u1", "2015-06-01T10:05:00Z", "谢谢"),
+    posted(7, "u1", "2015-06-01T10:02:00Z", "谢谢"),
+    posted(12, "u2", "2015-06-01T10:06:00Z", "回复 甲：「谢谢」不客气"),
   ]
 
-  with_lettered_authors(export, () => {
+  with_files(export.join(""), () => {
     expect run_deciding("trees --json", "reply,parent\n12,latest\n") == printed([
-      `{"id":9,"answer":1,"author":"a","kind":"comment","pasted":"","words":"谢谢"}`,
-      `{"id":7,"answer":1,"author":"a","kind":"comment","pasted":"","words":"谢谢"}`,
-      `{"id":4,"answer":1,"author":"a","kind":"comment","pasted":"","words":"谢谢"}`,
-      `{"id":12,"answer":1,"author":"b","kind":"decided","parent":4,"doubt":"tie",`
+      `{"id":9,"answer":1,"author":"u1","kind":"comment","pasted":"","words":"谢谢"}`,
+      `{"id":7,"answer":1,"author":"u1","kind":"comment","pasted":"","words":"谢谢"}`,
+      `{"id":4,"answer":1,"author":"u1","kind":"comment","pasted":"","words":"谢谢"}`,
+      `{"id":12,"answer":1,"author":"u2","kind":"decided","parent":4,"doubt":"tie",`
         + `"candidates":[4,7,9],"pasted":"回复 甲：「谢谢」","words":"不客气"}`,
     ])
   })
@@ -647,13 +563,13 @@ test "latest goes by the time, and not by the id or how the time is written" wit
 
 test "latest takes the highest id of those that share the most recent time" with scenarios {
   export = [
-    posted(30, "a", "2015-06-01T10:00:00Z", "+1"),
-    posted(10, "a", "2015-06-01T10:01:00Z", "+1"),
-    posted(9, "a", "2015-06-01T18:01:00+08:00", "+1"),
-    posted(31, "b", "2015-06-01T10:02:00Z", "回复 甲：「+1」别刷了"),
+    posted(30, "u1", "2015-06-01T10:00:00Z", "+1"),
+    posted(10, "u1", "2015-06-01T10:01:00Z", "+1"),
+    posted(9, "u1", "2015-06-01T18:01:00+08:00", "+1"),
+    posted(31, "u2", "2015-06-01T10:02:00Z", "回复 甲：「+1」别刷了"),
   ]
 
-  with_lettered_authors(export, () => {
+  with_files(export.join(""), () => {
     expect run_deciding("trees", "reply,parent\n31,latest\n") == printed([
       "answer 1",
       "  #30 甲: +1",
@@ -665,36 +581,34 @@ test "latest takes the highest id of those that share the most recent time" with
 }
 
 test "latest cuts after its own candidate's quotation, though another is shorter" with scenarios {
-  with_thread(
-    [(1, "a", 0, "好"), (1, "a", 1, "好」就是好"), (1, "b", 2, "回复 甲：「好」就是好」哪里好？")],
-    () => {
-      expect run_deciding("trees --json", "reply,parent\n3,latest\n") == printed([
-        `{"id":1,"answer":1,"author":"a","kind":"comment","pasted":"","words":"好"}`,
-        `{"id":2,"answer":1,"author":"a","kind":"comment","pasted":"","words":"好」就是好"}`,
-        `{"id":3,"answer":1,"author":"b","kind":"decided","parent":2,"doubt":"tie",`
-          + `"candidates":[1,2],"pasted":"回复 甲：「好」就是好」","words":"哪里好？"}`,
-      ])
-    },
-  )
+  thread = [
+    said(1, "u1", 0, "好"),
+    said(2, "u1", 1, "好」就是好"),
+    said(3, "u2", 2, "回复 甲：「好」就是好」哪里好？"),
+  ]
+
+  with_thread(thread, () => {
+    expect run_deciding("trees --json", "reply,parent\n3,latest\n") == printed([
+      `{"id":1,"answer":1,"author":"u1","kind":"comment","pasted":"","words":"好"}`,
+      `{"id":2,"answer":1,"author":"u1","kind":"comment","pasted":"","words":"好」就是好"}`,
+      `{"id":3,"answer":1,"author":"u2","kind":"decided","parent":2,"doubt":"tie",`
+        + `"candidates":[1,2],"pasted":"回复 甲：「好」就是好」","words":"哪里好？"}`,
+    ])
+  })
 }
 
 // Reply 2 has a parent, 4 and 6 have the wrong nickname, and 5 has no candidates.
-fn with_no_ties(scene: fn()) {
-  with_thread(
-    [
-      (1, "a", 0, "同意"),
-      (1, "b", 1, "回复 甲：「同意」哪一点？"),
-      (1, "c", 2, "同意"),
-      (1, "b", 3, "回复 丁：「同意」你也是？"),
-      (1, "c", 4, "回复 乙：「这条删了」别删啊"),
-      (1, "a", 5, "回复 丁：「同意」好"),
-    ],
-    scene,
-  )
-}
+const no_ties: List<Comment> = [
+  said(1, "u1", 0, "同意"),
+  said(2, "u2", 1, "回复 甲：「同意」哪一点？"),
+  said(3, "u3", 2, "同意"),
+  said(4, "u2", 3, "回复 丁：「同意」你也是？"),
+  said(5, "u3", 4, "回复 乙：「这条删了」别删啊"),
+  said(6, "u1", 5, "回复 丁：「同意」好"),
+]
 
 test "latest settles a reply that isn't a tie, unless it has no candidates" with scenarios {
-  with_no_ties(() => {
+  with_thread(no_ties, () => {
     expect run_deciding("trees", "reply,parent\n2,latest\n4,latest\n5,latest\n") == printed([
       "answer 1",
       "  #1 甲: 同意",
@@ -709,7 +623,7 @@ test "latest settles a reply that isn't a tie, unless it has no candidates" with
 }
 
 test "the worksheet shows the id that latest came to, if any" with scenarios {
-  with_no_ties(() => {
+  with_thread(no_ties, () => {
     expect run_deciding("doubts", "reply,parent\n2,latest\n4,latest\n5,latest\n6,lost\n")
       == printed([
         sheet_header,
@@ -723,7 +637,7 @@ test "the worksheet shows the id that latest came to, if any" with scenarios {
 
 test "a row with latest is checked, even if it comes to nothing" with scenarios {
   command = each("trees", "doubts")
-  with_no_ties(() => {
+  with_thread(no_ties, () => {
     expect run_deciding(command, "reply,parent\n4,latest\n5,latest\n5,lost\n")
       == refusal("decisions: line 4: an earlier row already decided reply 5")
     expect run_deciding(command, "reply,parent\n4,latest\n6,Latest\n") == refusal(
@@ -734,12 +648,12 @@ test "a row with latest is checked, even if it comes to nothing" with scenarios 
 
 test "latest never puts a reply under a comment with its own timestamp" with scenarios {
   reply = "回复 甲：「同意」好"
-  thread: List<(Int, Str, Int, Str)> = [
-    (1, "a", 0, "同意"),
-    (1, "a", 1, "同意"),
-    (1, "b", 1, reply),
-    (2, "a", 2, "同意"),
-    (2, "b", 2, reply),
+  thread = [
+    said(1, "u1", 0, "同意"),
+    said(2, "u1", 1, "同意"),
+    said(3, "u2", 1, reply),
+    said(4, "u1", 2, "同意", answer: 2),
+    said(5, "u2", 2, reply, answer: 2),
   ]
 
   with_thread(thread, () => {
@@ -766,17 +680,12 @@ test "latest never puts a reply under a comment with its own timestamp" with sce
 
 test "a newer export can't move what latest came to in a worksheet" with scenarios {
   reply = "回复 甲：「同意」好"
-  export = [
-    posted(1, "u1", "2015-06-01T10:00:00Z", "同意"),
-    posted(3, "u2", "2015-06-01T10:02:00Z", reply),
-  ]
+  thread = [said(1, "u1", 0, "同意"), said(3, "u2", 2, reply)]
 
-  with_export(export, () => {
+  with_thread(thread, () => {
     sheet = run_deciding("doubts", "reply,parent\n3,latest\n").stdout
-    write_file(
-      "comments",
-      export.join("\n") + "\n" + posted(2, "u1", "2015-06-01T10:01:00Z", "同意"),
-    )
+    older = read_file("comments") else panic("the export is there")
+    write_file("comments", older + "\n" + json.encode(said(2, "u1", 1, "同意")))
     expect run_deciding("doubts", sheet)
       == printed([sheet_header, "3,1,tie,1 2,{reply},#1 同意 | #2 同意"])
   })
@@ -785,39 +694,34 @@ test "a newer export can't move what latest came to in a worksheet" with scenari
 const typed_quotation = "回复 楼上各位，鲁迅说过：「世上本没有路」与大家共勉"
 
 // The authors of 1 and 4 typed their whole records, which look like replies.
-fn with_typed_quotations(scene: fn()) {
-  with_thread(
-    [
-      (1, "a", 1, typed_quotation),
-      (1, "b", 2, "回复 甲：「{typed_quotation}」说得好"),
-      (1, "a", 3, "同意"),
-      (1, "c", 4, `回复 甲:"同意" 是我自己打的`),
-      (1, "b", 5, "回复 丙：「删了」别删"),
-    ],
-    scene,
-  )
-}
+const typed_quotations: List<Comment> = [
+  said(1, "u1", 1, typed_quotation),
+  said(2, "u2", 2, "回复 甲：「{typed_quotation}」说得好"),
+  said(3, "u1", 3, "同意"),
+  said(4, "u3", 4, `回复 甲:"同意" 是我自己打的`),
+  said(5, "u2", 5, "回复 丙：「删了」别删"),
+]
 
 const two_plain = "reply,parent\n1,plain\n4,plain\n5,lost\n"
 
 test "a plain comment has its whole record as its words, and keeps its doubt" with scenarios {
-  with_typed_quotations(() => {
+  with_thread(typed_quotations, () => {
     expect run_deciding("trees --json", two_plain) == printed([
-      `{"id":1,"answer":1,"author":"a","kind":"decided","doubt":"no_match","candidates":[],`
+      `{"id":1,"answer":1,"author":"u1","kind":"decided","doubt":"no_match","candidates":[],`
         + "\"pasted\":\"\",\"words\":\"{typed_quotation}\"}",
-      `{"id":2,"answer":1,"author":"b","kind":"reply","parent":1,`
+      `{"id":2,"answer":1,"author":"u2","kind":"reply","parent":1,`
         + "\"pasted\":\"回复 甲：「{typed_quotation}」\",\"words\":\"说得好\"}",
-      `{"id":3,"answer":1,"author":"a","kind":"comment","pasted":"","words":"同意"}`,
-      `{"id":4,"answer":1,"author":"c","kind":"decided","candidates":[3],`
+      `{"id":3,"answer":1,"author":"u1","kind":"comment","pasted":"","words":"同意"}`,
+      `{"id":4,"answer":1,"author":"u3","kind":"decided","candidates":[3],`
         + `"pasted":"","words":"回复 甲:\"同意\" 是我自己打的"}`,
-      `{"id":5,"answer":1,"author":"b","kind":"decided","doubt":"no_match","candidates":[],`
+      `{"id":5,"answer":1,"author":"u2","kind":"decided","doubt":"no_match","candidates":[],`
         + `"pasted":"回复 丙：「删了」","words":"别删"}`,
     ])
   })
 }
 
 test "a plain comment is placed and shown like a lost one" with scenarios {
-  with_typed_quotations(() => {
+  with_thread(typed_quotations, () => {
     expect run_deciding("trees", two_plain) == printed([
       "answer 1",
       "  #1 甲 → plain (decided; no comment fits): {typed_quotation}",
@@ -852,7 +756,7 @@ test "whatever someone typed, plain restores it all, changes nothing else, and i
   typed: TypedRecords,
 ) with scenarios {
   records = ["好"] + typed.map(each => each.text())
-  with_records(records, () => {
+  with_thread(monologue(records), () => {
     var expected = rows_by_id(run_command("trees comments nicknames --json").stdout)
     var file = "reply,parent\n"
     for edit row in expected {
@@ -871,14 +775,14 @@ test "whatever someone typed, plain restores it all, changes nothing else, and i
 }
 
 test "the outline marks a decided parent that doesn't fit, and shows the quotation" with scenarios {
-  thread: List<(Int, Str, Int, Str)> = [
-    (1, "a", 1, "同意"),
-    (1, "a", 2, "别的"),
-    (1, "b", 3, "回复 甲：「同意」为什么"),
-    (1, "a", 4, "回复 乙：「回复 甲：「同意」为什么」不为什么"),
-    (1, "c", 5, "回复 乙：「同意」你也是？"),
-    (1, "c", 6, "回复 甲：「原来的话」改了？"),
-    (1, "b", 7, "回复 甲：「同意」好"),
+  thread = [
+    said(1, "u1", 1, "同意"),
+    said(2, "u1", 2, "别的"),
+    said(3, "u2", 3, "回复 甲：「同意」为什么"),
+    said(4, "u1", 4, "回复 乙：「回复 甲：「同意」为什么」不为什么"),
+    said(5, "u3", 5, "回复 乙：「同意」你也是？"),
+    said(6, "u3", 6, "回复 甲：「原来的话」改了？"),
+    said(7, "u2", 7, "回复 甲：「同意」好"),
   ]
 
   with_thread(thread, () => {
@@ -905,7 +809,7 @@ test "one run names every refused row, as if those above it weren't there" with 
     "回复 甲：「同意」是吗",
     "[已删除]",
   ]
-  with_records(records, () => {
+  with_thread(monologue(records), () => {
     expect run_deciding(command, "reply,parent\n3,9\n4,2\n5,1\n3,1\n8,lost\n") == CommandResult {
       exit_code: 2,
       stderr: "rethread: decisions: line 2: there's no comment 9 in the export\n"
@@ -916,7 +820,7 @@ test "one run names every refused row, as if those above it weren't there" with 
 }
 
 test "a damaged decisions file reports just its first damage" with scenarios {
-  with_three_ties(() => {
+  with_thread(three_ties, () => {
     expect run_deciding("trees", "reply,parent\n4,99\n6\n1,lost\n7,\"1\n")
       == refusal("decisions: line 3: a row has a different number of cells than the header")
   })
@@ -943,7 +847,7 @@ type SomeRows = List<(Cell, Cell)> where it.size <= 10
 test "a run names the rows that would be refused one by one, and the rest are accepted" (
   drawn: SomeRows,
 ) with scenarios {
-  with_three_ties(() => {
+  with_thread(three_ties, () => {
     var whole = "reply,parent\n", kept = "reply,parent\n", messages = ""
     for (reply, parent) in drawn {
       row = "{reply.text},{parent.text}\n"
