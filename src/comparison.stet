@@ -1,9 +1,9 @@
 // Compares the fields that the old reader and the new one extract.
 import json
 import ./archive { Archive }
+import ./escaping { escaped }
 import ./nicknames { Nicknames }
 import ./old_site { Fields, OldSite }
-import ./outline
 import ./parents { Reply }
 import ./rules
 
@@ -115,6 +115,4 @@ fn value_of(field: Field, fields: Fields) -> Text {
   }
 }
 
-fn quoted(value: Text?) -> Text {
-  value.map(text => outline.escaped(json.quote(text))) else "none"
-}
+fn quoted(value: Text?) -> Text { value.map(text => escaped(json.quote(text))) else "none" }

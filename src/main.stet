@@ -6,10 +6,10 @@ import ./archive { Archive }
 import ./comments
 import ./comparison
 import ./decisions
+import ./json_lines
 import ./nicknames { Nicknames }
 import ./outline
 import ./parents { Instruction }
-import ./rows
 import ./rules
 import ./trees
 import ./worksheet
@@ -83,7 +83,7 @@ fn print_trees(
   // What's printed is the text that the renderers' claims are about, and nothing else.
   spec rebuilt = trees.rebuild(archive, nicknames, decided)
   claim if succeeds and options.json {
-    io.printed() == rows.render(rebuilt, archive.comments).bytes
+    io.printed() == json_lines.render(rebuilt, archive.comments).bytes
   }
 
   claim if succeeds and not options.json {
@@ -92,7 +92,7 @@ fn print_trees(
 
   nodes = trees.rebuild(archive, nicknames, decided)
   if options.json {
-    print(rows.render(nodes, archive.comments))
+    print(json_lines.render(nodes, archive.comments))
   } else {
     print(outline.render(nodes, archive.comments, nicknames))
   }

@@ -3,8 +3,8 @@ import json
 import server/scenarios { CommandResult, read_file, run_command, write_file }
 import ./commands { printed, refusal, run_deciding, with_files, with_thread }
 import ./comments { Comment }
+import ./json_lines { Line }
 import ./made_up { Fragment, monologue, posted, said, text_of, three_authors }
-import ./rows { Row }
 
 const sample_comments: Str = embed "../sample/comments.jsonl"
 const sample_nicknames: Str = embed "../sample/nicknames.csv"
@@ -52,7 +52,7 @@ test "an author who isn't in the table is shown by account, and replies to them 
   })
 }
 
-test "JSON has a row for each kind of comment" with scenarios {
+test "JSON has a line for each kind of comment" with scenarios {
   with_thread(monologue(["问", "回复 甲：「问」答", "问", `回复 甲:"问" 再答`]), () => {
     expect run_command("trees comments nicknames --json").stdout.lines() == [
       `{"id":1,"answer":1,"author":"u1","kind":"comment","pasted":"","words":"问"}`,
@@ -71,7 +71,7 @@ test "any words come out of the command as they went in" (start: List<Fragment>,
   thread = monologue(["问", "回复 甲：「问」" + words, `回复 甲:"问" ` + words, "说" + words])
   with_thread(thread, () => {
     lines = run_command("trees comments nicknames --json").stdout
-    expect lines.lines().map(line => json.decode<Row>(line).words)
+    expect lines.lines().map(line => json.decode<Line>(line).words)
       == ["问", words, words, "说" + words]
   })
 }
@@ -748,8 +748,8 @@ fn Typed.text(self) -> Text {
   opening + text_of(@inside.first_items(2)) + closing + text_of(@after)
 }
 
-fn rows_by_id(output: Str) -> List<Row> {
-  output.lines().map(line => json.decode<Row>(line)).sorted_by(row => row.id)
+fn lines_by_id(output: Str) -> List<Line> {
+  output.lines().map(line => json.decode<Line>(line)).sorted_by(line => line.id)
 }
 
 test "whatever someone typed, plain restores it all, changes nothing else, and is carried over" (
@@ -757,17 +757,17 @@ test "whatever someone typed, plain restores it all, changes nothing else, and i
 ) with scenarios {
   records = ["好"] + typed.map(each => each.text())
   with_thread(monologue(records), () => {
-    var expected = rows_by_id(run_command("trees comments nicknames --json").stdout)
+    var expected = lines_by_id(run_command("trees comments nicknames --json").stdout)
     var file = "reply,parent\n"
-    for edit row in expected {
-      if row.kind == :comment or not typed[row.id - 2].is_noticed { continue }
-      file.add("{row.id},plain\n")
-      if row.parent is some(found) { row.candidates = [found] }
-      row = Row { ..row, kind: :decided, parent: none, pasted: "", words: records[row.id - 1] }
+    for edit line in expected {
+      if line.kind == :comment or not typed[line.id - 2].is_noticed { continue }
+      file.add("{line.id},plain\n")
+      if line.parent is some(found) { line.candidates = [found] }
+      line = Line { ..line, kind: :decided, parent: none, pasted: "", words: records[line.id - 1] }
     }
 
     decided = run_deciding("trees --json", file)
-    expect rows_by_id(decided.stdout) == expected
+    expect lines_by_id(decided.stdout) == expected
     sheet = run_deciding("doubts", file)
     expect run_deciding("doubts", sheet.stdout) == sheet
     expect run_deciding("trees --json", sheet.stdout) == decided

@@ -17,11 +17,6 @@ test "indentation stops growing at 20 levels" {
     == "answer 1\n{" ".repeat(40)}#1 甲: 问\n"
 }
 
-test "characters that could break a line or reorder it are spelled out, and no others" {
-  expect escaped("\r\t\u{7f}\u{9b}\u{2028}\u{202e}") == `\u000d\u0009\u007f\u009b\u2028\u202e`
-  expect escaped(" 好\u{3000}👩\u{200d}🔬\\ ") == " 好\u{3000}👩\u{200d}🔬\\ "
-}
-
 test "candidates are listed by id, whatever order the export has them in" {
   thread = [said(10, "u1", 1, "问"), said(9, "u1", 1, "问"), said(11, "u1", 1, "回复 甲：「问」答")]
   names = Nicknames.parse(three_authors)

@@ -5,6 +5,7 @@ import random
 import ./archive { Archive }
 import ./comments { Comment }
 import ./decisions
+import ./escaping { escaped }
 import ./made_up { Fragment, minute, text_of }
 import ./nicknames { Change, Nicknames }
 import ./old_site { OldSite }
@@ -392,7 +393,7 @@ fn Export.check_line(self, reply_at: Size, parent_at: Size, words: Str, line: St
   fits = could_write(reply, truth.nickname, parent, truth.is_mobile)
     and nicknames.any(nickname => narrowed(nickname) == narrowed(truth.nickname))
   expect line.contains("mismatch") == not fits
-  expect line.ends_with("): " + outline.escaped(if fits { words } else { reply.text }))
+  expect line.ends_with("): " + escaped(if fits { words } else { reply.text }))
 }
 
 // Checks the trees and the worksheet with some decisions, and returns the doubts that were settled.

@@ -3,8 +3,8 @@ import csv
 import ./archive { Archive }
 import ./comments { Comment }
 import ./decisions { Entry }
+import ./escaping { escaped }
 import ./nicknames { Nicknames }
-import ./outline { escaped }
 import ./parents { Instruction, Parent }
 import ./rules
 import ./trees { Node }

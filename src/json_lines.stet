@@ -8,7 +8,7 @@ import ./trees { Node }
 pub type Kind = comment | reply | uncertain | decided
 
 // Comments are given by their ids.
-pub data Row is Json {
+pub data Line is Json {
   id: Int,
   answer: Int,
   author: Text,
@@ -20,8 +20,8 @@ pub data Row is Json {
   words: Text,
 }
 
-// Whether a row says just what was recovered for a node.
-spec fn Row.describes(self, node: Node, comments: [Comment]) -> Bool {
+// Whether a line says just what was recovered for a node.
+spec fn Line.describes(self, node: Node, comments: [Comment]) -> Bool {
   stored = comments.get(node.at) else return false
   (@id, @answer) == (stored.id, stored.answer)
     and @author == stored.author
@@ -54,8 +54,10 @@ spec fn Row.describes(self, node: Node, comments: [Comment]) -> Bool {
     }
 }
 
-spec fn is_line_for(line: [u8], node: Node, comments: [Comment]) -> Bool {
-  any row: Row { json.spells(line, row) and row.describes(node, comments) }
+spec fn is_line_for(encoded: [u8], node: Node, comments: [Comment]) -> Bool {
+  any line: Line {
+    json.spells(encoded, line) and line.describes(node, comments)
+  }
 }
 
 pub fn render(nodes: [Node], comments: [Comment]) -> Text {
@@ -68,16 +70,16 @@ pub fn render(nodes: [Node], comments: [Comment]) -> Text {
 
   var output = ""
   for node in nodes {
-    line = json.encode(row_of(node, comments))
-    proof text_lines.one_more_line(output, line)
-    output.add(line)
+    encoded = json.encode(line_of(node, comments))
+    proof text_lines.one_more_line(output, encoded)
+    output.add(encoded)
     output.push('\n')
   }
 
   output
 }
 
-fn row_of(node: Node, comments: [Comment]) -> Row {
+fn line_of(node: Node, comments: [Comment]) -> Line {
   proved require node.is_faithful(comments)
   spec stored = comments[node.at]
   claim result.describes(node, comments)
@@ -88,29 +90,29 @@ fn row_of(node: Node, comments: [Comment]) -> Row {
   }
 
   comment = comments[node.at]
-  var row = Row {
+  var line = Line {
     id: comment.id,
     answer: comment.answer,
     author: comment.author,
     words: comment.text,
   }
 
-  reply = node.reply else return row
+  reply = node.reply else return line
   if not reply.is_plain() {
-    row.pasted = reply.reading.pasted()
-    row.words = reply.reading.words
+    line.pasted = reply.reading.pasted()
+    line.words = reply.reading.words
   }
 
   match reply.parent {
-    :found(at) => Row { ..row, kind: :reply, parent: comments[at].id }
-    :uncertain(doubt, positions) => Row {
-      ..row,
+    :found(at) => Line { ..line, kind: :reply, parent: comments[at].id }
+    :uncertain(doubt, positions) => Line {
+      ..line,
       kind: :uncertain,
       doubt,
       candidates: ids_of(positions, comments),
     }
-    :decided(decision, doubt, positions) => Row {
-      ..row,
+    :decided(decision, doubt, positions) => Line {
+      ..line,
       kind: :decided,
       parent: if decision is :answered(at) { comments[at].id } else { none },
       doubt,
