@@ -4,6 +4,7 @@ import ./record { Reading, quotation_length }
 import ./width
 
 // Whether the site, quoting this comment, would have pasted this quotation, in either width.
+// It says 30 to stay independent of `quotation_length`, which the code that it checks uses.
 pub spec fn quotes(reading: Reading, comment: Comment) -> Bool {
   width.narrowed(reading.quotation) == width.narrowed(comment.text.first_chars(30))
     and reading.is_clipped == (comment.text.char_count() > 30)

@@ -8,7 +8,8 @@ import ./rules
 import ./text_lines { has_whole_lines }
 import ./trees { Node }
 
-// Each line names its parent, so a long chain needn't run off the screen.
+// Each line names its parent, so a long chain needn't run off the screen. The spec says 20 instead
+// of using this, so that a slip in it fails the proof.
 const max_indents = 20
 
 // Whether a line shows a node's comment, at its depth and with the parent and words that it has.

@@ -6,7 +6,8 @@ part proofs/record
 
 import ./width
 
-// The site quoted at most this many characters.
+// The site quoted at most this many characters. The specs and contracts, here and in archive.stet,
+// say 30 instead of using this, so that a slip in it fails their proofs.
 pub const quotation_length = 30
 
 const reply_mark = "回复 "
