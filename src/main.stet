@@ -5,11 +5,12 @@ import system
 import ./archive { Archive }
 import ./comments
 import ./comparison
-import ./decisions
+import ./decisions_file
 import ./json_lines
 import ./nicknames { Nicknames }
 import ./outline
 import ./parents { Instruction }
+import ./refusals { InvalidRow, Refused }
 import ./rules
 import ./trees
 import ./worksheet
@@ -58,10 +59,10 @@ fn read_decisions(given: cli.File?, archive: Archive) -> Map<Size, Instruction> 
 
   file = given else return Map()
   text = read_text(file)
-  decisions.parse(text, archive.comments) catch e {
+  decisions_file.parse(text, archive.comments) catch e {
     fail match e {
-      decisions.InvalidRow(damage) => Failure("{file}: {damage}")
-      decisions.Refused(refused) => Failure { messages: refused.rows.map(row => "{file}: {row}") }
+      InvalidRow(damage) => Failure("{file}: {damage}")
+      Refused(refused) => Failure { messages: refused.rows.map(row => "{file}: {row}") }
     }
   }
 }

@@ -4,7 +4,7 @@ import csv
 import random
 import ./archive { Archive }
 import ./comments { Comment }
-import ./decisions
+import ./decisions_file
 import ./escaping { escaped }
 import ./made_up { Fragment, minute, text_of }
 import ./nicknames { Change, Nicknames }
@@ -413,7 +413,7 @@ fn Export.check_decisions(self, seed: u32, guessed: [Size] = []) -> List<Doubt?>
 
   (comments, nicknames) = (@comments(), Nicknames(@rows))
   archive = Archive(comments)
-  nodes = trees.rebuild(archive, nicknames, decisions.parse(file, comments))
+  nodes = trees.rebuild(archive, nicknames, decisions_file.parse(file, comments))
 
   var expected: List<Parent?> = List.filled(comments.size, none)
   var settled = List<Doubt?>()
@@ -457,7 +457,7 @@ fn Export.check_decisions(self, seed: u32, guessed: [Size] = []) -> List<Doubt?>
   sheet = worksheet.render(nodes, comments)
   expect csv.rows(sheet, ',')[1..].map(row => "{row[0]},{row[1]}")
     == listed.map(at => "{@ids[at]},{@cell_for(decided.get(at))}")
-  expect trees.rebuild(archive, nicknames, decisions.parse(sheet, comments)) == nodes
+  expect trees.rebuild(archive, nicknames, decisions_file.parse(sheet, comments)) == nodes
   settled
 }
 

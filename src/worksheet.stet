@@ -2,8 +2,8 @@
 import csv
 import ./archive { Archive }
 import ./comments { Comment }
-import ./decisions { Entry }
 import ./escaping { escaped }
+import ./judging { Entry }
 import ./nicknames { Nicknames }
 import ./parents { Instruction, Parent }
 import ./rules
@@ -23,8 +23,8 @@ pub data Row {
 
 // Whether a row is for this reply, which wasn't simply found, and has its decision if there is one.
 spec fn Row.is_for(self, node: Node, comments: [Comment]) -> Bool {
-  decisions.is_id_of(@reply, node.at, comments) and match node.reply?.parent {
-    some(:decided(decision, _, _)) => decisions.spells(@parent, :exactly(decision), comments)
+  judging.is_id_of(@reply, node.at, comments) and match node.reply?.parent {
+    some(:decided(decision, _, _)) => judging.spells(@parent, :exactly(decision), comments)
     some(:uncertain(_, _)) => @parent.is_empty()
     some(:found(_)) | none => false
   }
@@ -117,7 +117,7 @@ pub proof fn reads_back(
     entry.reply == sheet[at].reply and entry.parent == sheet[at].parent
   }
 
-  claim (some(decisions.resolve(entries, archive.comments)) catch _ { none }) == some(made)
+  claim (some(judging.resolve(entries, archive.comments)) catch _ { none }) == some(made)
 
   comments = archive.comments
   prove every at in 0..comments.size {

@@ -1,47 +1,11 @@
-// The decisions file, in which an archivist says what replies answered.
-import csv
+// Judges the rows of a decisions file against the export, once their cells have been read.
+part proofs/judging
+
 import ./comments { Comment }
 import ./parents { Instruction }
 import ./record
+import ./refusals { InvalidRow, Problem, Refused }
 import ./rules
-
-pub type Problem =
-  | malformed(csv.ErrorKind)
-  | missing_column(Text)
-  | repeated_column(Text)
-  | bad_reply(cell: Text)
-  | bad_parent(cell: Text)
-  | unknown_id(Int)
-  | not_a_reply(Int)
-  | already_decided(Int)
-  | other_answer(reply: Int, parent: Int)
-  | not_earlier(reply: Int, parent: Int)
-
-// A row may have line breaks in it, and this is the line on which it begins.
-pub data InvalidRow { line_number: Int, problem: Problem }
-
-pub InvalidRow is Shown {
-  fn text(self) -> LogLine {
-    reason: LogLine = match @problem {
-      :malformed(kind) => "{kind.message()}"
-      :missing_column(name) => "there's no column {name}"
-      :repeated_column(name) => "there's more than one column {name}"
-      :bad_reply(cell) => "the reply has to be an id, not {cell}"
-      :bad_parent(cell) => "the parent has to be an id, lost, latest, plain or empty, not {cell}"
-      :unknown_id(id) => "there's no comment {id} in the export"
-      :not_a_reply(id) => "comment {id} isn't a reply"
-      :already_decided(id) => "an earlier row already decided reply {id}"
-      :other_answer(reply, parent) =>
-        "comment {parent} isn't under the same answer as reply {reply}"
-      :not_earlier(reply, parent) => "comment {parent} isn't earlier than reply {reply}"
-    }
-
-    "line {@line_number}: {reason}"
-  }
-}
-
-// All the rows that can't be true, in the file's order.
-pub data Refused { rows: List<InvalidRow> }
 
 // The two cells of a row that matter, as they were written.
 pub data Entry { line_number: Int, reply: Text, parent: Text }
@@ -112,53 +76,7 @@ spec fn refused_lines(entries: [Entry], comments: [Comment]) -> [Int] {
     + if is_refused(last, above, comments) { [last.line_number] } else { [] }
 }
 
-// Returns each instruction by the position of its reply. A damaged file fails with its first
-// damage, before any row is judged.
-pub fn parse(file: Str, comments: [Comment]) -> Map<Size, Instruction> {
-  claim if succeeds { rules.are_possible(result, comments) }
-
-  resolve(entries_in(file), comments)
-}
-
-// `csv.named_reader` would refuse two columns of notes that have the same name.
-fn entries_in(file: Str) -> List<Entry> {
-  var reader = csv.reader(file, ',')
-  header: List<Text> = if next_row(edit reader) { reader.row } else { [] }
-  reply_column = column_named("reply", header, reader.line)
-  parent_column = column_named("parent", header, reader.line)
-
-  var entries = List<Entry>()
-  while next_row(edit reader) {
-    line_number = reader.line
-    if reader.row.size != header.size {
-      fail InvalidRow { line_number, problem: :malformed(:wrong_cell_count) }
-    }
-
-    entries.push(Entry {
-      line_number,
-      reply: reader.row[reply_column],
-      parent: reader.row[parent_column],
-    })
-  }
-
-  entries
-}
-
-fn next_row(edit reader: csv.Reader) -> Bool {
-  reader.next() catch e {
-    fail InvalidRow { line_number: reader.line, problem: :malformed(e.kind) }
-  }
-}
-
-fn column_named(name: Str, header: [Text], line_number: Int) -> Size {
-  column = header.find(name) else fail InvalidRow { line_number, problem: :missing_column(name) }
-  if header[column + 1..].has(name) {
-    fail InvalidRow { line_number, problem: :repeated_column(name) }
-  }
-
-  column
-}
-
+// Returns each instruction by the position of its reply.
 pub fn resolve(entries: [Entry], comments: [Comment]) -> Map<Size, Instruction> fails Refused {
   claim if succeeds { rules.are_possible(result, comments) }
   claim if succeeds { are_written(result, entries, comments) }
@@ -214,30 +132,6 @@ pub fn resolve(entries: [Entry], comments: [Comment]) -> Map<Size, Instruction> 
 
   if not refused.is_empty() { fail Refused { rows: refused } }
   instructions
-}
-
-// One round of mending is enough: without the rows that a run names, the rest are accepted.
-pub proof fn rest_is_accepted(entries: [Entry], comments: [Comment], rest: [Entry]) {
-  require comments.all_distinct(comment => comment.id)
-  require resolve(entries, comments) fails Refused { rows }
-    and rest == entries.filter(entry => not rows.any(row => row.line_number == entry.line_number))
-  claim resolve(rest, comments) succeeds
-
-  lines = refused_lines(entries, comments)
-  prove rest == entries.filter(entry => not lines.has(entry.line_number))
-  none_is_left(entries, lines, comments)
-}
-
-proof fn none_is_left(entries: [Entry], deleted: [Int], comments: [Comment]) {
-  rest = entries.filter(entry => not deleted.has(entry.line_number))
-
-  require every index, entry in entries {
-    if is_refused(entry, entries[..index], comments) { deleted.has(entry.line_number) }
-  }
-
-  claim refused_lines(rest, comments).is_empty()
-
-  if not entries.is_empty() { none_is_left(entries[..entries.size - 1], deleted, comments) }
 }
 
 spec fn is_index_of(positions: Map<Int, Size>, comments: [Comment]) -> Bool {

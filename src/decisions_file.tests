@@ -1,4 +1,5 @@
 import ./made_up { said }
+import ./refusals { Refused }
 
 // Neither the ids nor the positions are in order of time.
 fn read(file: Str) -> Map<Size, Instruction> {
