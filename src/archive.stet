@@ -10,6 +10,16 @@ pub spec fn quotes(reading: Reading, comment: Comment) -> Bool {
     and reading.is_clipped == (comment.text.char_count() > 30)
 }
 
+// Only one of a record's readings can quote a given comment.
+pub proof fn quoted_in_one_way(text: Str, comment: Comment, reading: Reading) {
+  require reading.is_reading_of(text), quotes(reading, comment)
+  claim every other: Reading {
+    if other.is_reading_of(text) and quotes(other, comment) { other == reading }
+  } by {
+    record.length_settles_reading(text, reading, other)
+  }
+}
+
 data Excerpt { answer: Int, narrowed: List<Char>, is_clipped: Bool }
 
 fn excerpt_of(comment: Comment) -> Excerpt {

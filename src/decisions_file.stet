@@ -1,8 +1,8 @@
 // Reads the CSV in which an archivist says what replies answered.
 import csv
 import ./comments { Comment }
+import ./decisions { Instruction }
 import ./judging { Entry }
-import ./parents { Instruction }
 import ./refusals { InvalidRow }
 import ./rules
 

@@ -2,7 +2,7 @@
 part proofs/judging
 
 import ./comments { Comment }
-import ./parents { Instruction }
+import ./decisions { Instruction }
 import ./record
 import ./refusals { InvalidRow, Problem, Refused }
 import ./rules

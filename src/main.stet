@@ -5,11 +5,11 @@ import system
 import ./archive { Archive }
 import ./comments
 import ./comparison
+import ./decisions { Instruction }
 import ./decisions_file
 import ./json_lines
 import ./nicknames { Nicknames }
 import ./outline
-import ./parents { Instruction }
 import ./refusals { InvalidRow, Refused }
 import ./rules
 import ./trees
@@ -54,7 +54,7 @@ fn read_nicknames(file: cli.File) -> Nicknames {
   Nicknames.parse(text) catch e { fail Failure(system.unquoted_line("{file}: {e}")) }
 }
 
-fn read_decisions(given: cli.File?, archive: Archive) -> Map<Size, Instruction> {
+fn read_instructions(given: cli.File?, archive: Archive) -> Map<Size, Instruction> {
   claim if succeeds { rules.are_possible(result, archive.comments) }
 
   file = given else return Map()
@@ -76,13 +76,13 @@ fn print(output: Str) {
 fn print_trees(
   archive: Archive,
   nicknames: Nicknames,
-  decided: Map<Size, Instruction>,
+  instructions: Map<Size, Instruction>,
   options: TreeOptions,
 ) -> u8 {
-  proved require rules.are_possible(decided, archive.comments)
+  proved require rules.are_possible(instructions, archive.comments)
 
   // What's printed is the text that the renderers' claims are about, and nothing else.
-  spec rebuilt = trees.rebuild(archive, nicknames, decided)
+  spec rebuilt = trees.rebuild(archive, nicknames, instructions)
   claim if succeeds and options.json {
     io.printed() == json_lines.render(rebuilt, archive.comments).bytes
   }
@@ -91,7 +91,7 @@ fn print_trees(
     io.printed() == outline.render(rebuilt, archive.comments, nicknames).bytes
   }
 
-  nodes = trees.rebuild(archive, nicknames, decided)
+  nodes = trees.rebuild(archive, nicknames, instructions)
   if options.json {
     print(json_lines.render(nodes, archive.comments))
   } else {
@@ -101,14 +101,18 @@ fn print_trees(
   0
 }
 
-fn print_doubts(archive: Archive, nicknames: Nicknames, decided: Map<Size, Instruction>) -> u8 {
-  proved require rules.are_possible(decided, archive.comments)
-  spec rebuilt = trees.rebuild(archive, nicknames, decided)
+fn print_doubts(
+  archive: Archive,
+  nicknames: Nicknames,
+  instructions: Map<Size, Instruction>,
+) -> u8 {
+  proved require rules.are_possible(instructions, archive.comments)
+  spec rebuilt = trees.rebuild(archive, nicknames, instructions)
   claim if succeeds {
     io.printed() == worksheet.render(rebuilt, archive.comments).bytes
   }
 
-  print(worksheet.render(trees.rebuild(archive, nicknames, decided), archive.comments))
+  print(worksheet.render(trees.rebuild(archive, nicknames, instructions), archive.comments))
   0
 }
 
@@ -123,12 +127,12 @@ fn run(command: Command) -> u8 {
     :trees(export, table, options) => {
       archive = read_archive(export)
       nicknames = read_nicknames(table)
-      print_trees(archive, nicknames, read_decisions(options.decisions, archive), options)
+      print_trees(archive, nicknames, read_instructions(options.decisions, archive), options)
     }
     :doubts(export, table, options) => {
       archive = read_archive(export)
       nicknames = read_nicknames(table)
-      print_doubts(archive, nicknames, read_decisions(options.decisions, archive))
+      print_doubts(archive, nicknames, read_instructions(options.decisions, archive))
     }
     :compare(export, table) => print_comparison(read_archive(export), read_nicknames(table))
   }

@@ -1,9 +1,10 @@
 // Shows the trees to a person, with a line for each comment.
 import ./archive { Archive }
 import ./comments { Comment, ids_of }
+import ./decisions { Instruction }
 import ./escaping { escaped, spelled_out }
 import ./nicknames { Nicknames }
-import ./parents { Doubt, Instruction }
+import ./parents { Doubt }
 import ./rules
 import ./text_lines { has_whole_lines }
 import ./trees { Node }

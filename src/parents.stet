@@ -1,6 +1,7 @@
 // Finds what a reply was answering.
-import ./archive { Archive, is_quoted_by, quotes }
+import ./archive { Archive, quoted_in_one_way, quotes }
 import ./comments { Comment }
+import ./decisions { Decision }
 import ./nicknames { Nicknames }
 import ./record { Reading }
 import ./rules { fit }
@@ -10,15 +11,6 @@ pub type Doubt =
   | wrong_nickname  // One or more have the quoted text, but their authors didn't have the nickname.
   | same_time       // One comment fits, but it has the reply's own timestamp.
   | no_match        // No comment has the quoted text, so the parent may have been deleted.
-
-// What an archivist says about a reply.
-pub type Decision =
-  | answered(at: Size)
-  | lost   // Its parent isn't in the export.
-  | plain  // It only looks like a reply, and its author typed the whole record.
-
-// What an archivist writes: a decision, or to take the reply's most recent candidate.
-pub type Instruction = exactly(Decision) | latest
 
 // Comments are given by their positions in the archive. A decided reply keeps the doubt and the
 // candidates that it had. If its parent had been found, that's the one candidate, with no doubt.
@@ -102,56 +94,6 @@ fn choose(archive: Archive, nicknames: Nicknames, reply_at: Size, readings: [Rea
   }
 
   Reply { reading: readings[first.reading_at], parent }
-}
-
-// What an instruction comes to for a reply. If it's none, the reply stays as it is.
-pub fn decision_from(
-  instruction: Instruction,
-  finding: Parent,
-  comments: [Comment],
-  stored: Comment,
-) -> Decision? {
-  claim rules.comes_to(instruction, result, finding, comments, stored)
-
-  if instruction is :exactly(decision) { return decision }
-
-  // A candidate may have the reply's own timestamp, but a parent may not.
-  (_, candidates) = finding.doubt_and_candidates()
-  earlier = candidates.filter(at => comments[at].posted < stored.posted)
-  latest = try earlier.max_by(at => (comments[at].posted, comments[at].id))
-  :answered(latest)
-}
-
-// Settles a reply that was recovered from `stored`.
-pub fn decide(recovered: Reply, decision: Decision, comments: [Comment], stored: Comment) -> Reply {
-  proved require recovered.reading.is_reading_of(stored.text)
-  proved require rules.is_possible(decision, comments, stored)
-  claim rules.is_faithful(result, comments, stored)
-  claim rules.is_decided(result, recovered.parent, decision, comments, stored)
-
-  readings = record.readings(stored.text)
-  quoted = match decision {
-    :answered(at) => readings.find_where(reading => is_quoted_by(comments[at], reading))
-    :lost | :plain => none
-  }
-
-  if decision is :answered(at) and quoted is some(reading_at) {
-    proof quoted_in_one_way(stored.text, comments[at], readings[reading_at])
-  }
-
-  // With no quoted comment to go by, the shortest quotation takes none of the author's words.
-  (doubt, candidates) = recovered.parent.doubt_and_candidates()
-  Reply { reading: readings[quoted else 0], parent: :decided(decision, doubt, candidates) }
-}
-
-// Only one of a record's readings can quote a given comment.
-proof fn quoted_in_one_way(text: Str, comment: Comment, reading: Reading) {
-  require reading.is_reading_of(text), quotes(reading, comment)
-  claim every other: Reading {
-    if other.is_reading_of(text) and quotes(other, comment) { other == reading }
-  } by {
-    record.length_settles_reading(text, reading, other)
-  }
 }
 
 // A comment that one of a reply's readings quotes.

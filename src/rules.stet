@@ -1,8 +1,10 @@
-// What it means to recover a reply. These are the terms that the claims use, and none of them runs.
+// What it means to recover a reply, and to settle one by a decision. These are the terms that the
+// claims use, and none of them runs.
 import ./archive { quotes }
 import ./comments { Comment }
+import ./decisions { Decision, Instruction }
 import ./nicknames { Nicknames }
-import ./parents { Decision, Doubt, Instruction, Parent, Reply }
+import ./parents { Doubt, Parent, Reply }
 import ./record { Reading }
 
 // Whether `recovered` is all that it should be for the comment at `reply_at`, with no decision.
@@ -87,6 +89,36 @@ pub spec fn are_possible(instructions: Map<Size, Instruction>, comments: [Commen
 
 pub spec fn is_reply(stored: Comment) -> Bool {
   any reading: Reading { reading.is_reading_of(stored.text) }
+}
+
+pub spec fn decision_of(reply: Reply?) -> Decision? {
+  if reply?.parent is some(:decided(decision, _, _)) { decision } else { none }
+}
+
+// Whether `settled` is what was recovered, changed only as a decision about it should change it.
+pub spec fn is_settled(
+  settled: Reply?,
+  recovered: Reply?,
+  decision: Decision?,
+  comments: [Comment],
+  stored: Comment,
+) -> Bool {
+  made = decision else return settled == recovered
+  settled is some(reply)
+    and recovered is some(finding)
+    and is_decided(reply, finding.parent, made, comments, stored)
+}
+
+// Whether a decision is just what an instruction comes to. There's none without one.
+pub spec fn follows(
+  decision: Decision?,
+  recovered: Reply?,
+  instruction: Instruction?,
+  comments: [Comment],
+  stored: Comment,
+) -> Bool {
+  given = instruction else return decision is none
+  recovered is some(finding) and comes_to(given, decision, finding.parent, comments, stored)
 }
 
 // A decision is taken as it's written. `latest` comes to the most recent of the candidates that are

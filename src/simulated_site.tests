@@ -4,13 +4,14 @@ import csv
 import random
 import ./archive { Archive }
 import ./comments { Comment }
+import ./decisions { Decision }
 import ./decisions_file
 import ./escaping { escaped }
 import ./made_up { Fragment, minute, text_of }
 import ./nicknames { Change, Nicknames }
 import ./old_site { OldSite }
 import ./outline
-import ./parents { Decision, Doubt, Parent }
+import ./parents { Doubt, Parent }
 import ./trees
 import ./worksheet
 
@@ -133,8 +134,8 @@ test "a reply gets its real parent and words, unless another comment could have 
 fn Site.outline(self, answer: Int, parent: Size?, depth: Int) -> List<(Int, Int)> {
   var outline = List<(Int, Int)>()
   for at, post in @posts {
-    sure_parent = if post.possible_parents is [only] { some(only) } else { none }
-    if post.comment.answer != answer or sure_parent != parent { continue }
+    parent_in_tree = if post.possible_parents is [only] { some(only) } else { none }
+    if post.comment.answer != answer or parent_in_tree != parent { continue }
     outline.push((post.comment.id, depth))
     outline.append(@outline(answer, at, depth + 1))
   }
@@ -226,12 +227,12 @@ fn Export.expected_parent(self, reply_at: Size) -> Parent? {
 fn Export.outline(self, expected: [Parent?], parent: Size?, depth: Int) -> List<(Int, Int)> {
   var below = List<Size>()
   for at, each in expected {
-    sure_parent = match each {
+    parent_in_tree = match each {
       some(:found(above) | :decided(:answered(above), _, _)) => some(above)
       else => none
     }
 
-    if sure_parent == parent { below.push(at) }
+    if parent_in_tree == parent { below.push(at) }
   }
 
   below.sort_by(at => (@posts[at].comment.answer, @posts[at].comment.posted, @ids[at]))

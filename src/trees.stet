@@ -1,8 +1,9 @@
 // Arranges comments into conversations.
 import ./archive { Archive }
 import ./comments { Comment }
+import ./decisions { Decision, Instruction }
 import ./nicknames { Nicknames }
-import ./parents { Decision, Instruction, Reply }
+import ./parents { Reply }
 import ./rules
 import ./walk { Place, hangs_from }
 
@@ -14,11 +15,7 @@ pub spec fn Node.is_faithful(self, comments: [Comment]) -> Bool {
     and if @reply is some(reply) { rules.is_faithful(reply, comments, comments[@at]) }
 }
 
-pub spec fn Node.decision(self) -> Decision? { decision_of(@reply) }
-
-spec fn decision_of(reply: Reply?) -> Decision? {
-  if reply?.parent is some(:decided(decision, _, _)) { decision } else { none }
-}
+pub spec fn Node.decision(self) -> Decision? { rules.decision_of(@reply) }
 
 spec fn places_of(nodes: [Node]) -> [Place] {
   nodes.map(node => Place { at: node.at, depth: node.depth })
@@ -40,7 +37,7 @@ pub fn rebuild(
 
   // A decision changes its own reply, and no other.
   claim every node in result {
-    is_settled(
+    rules.is_settled(
       node.reply,
       parents.recover(archive, nicknames, node.at),
       node.decision(),
@@ -50,7 +47,7 @@ pub fn rebuild(
   }
 
   claim every node in result {
-    follows(
+    rules.follows(
       node.decision(),
       parents.recover(archive, nicknames, node.at),
       instructions.get(node.at),
@@ -66,16 +63,17 @@ pub fn rebuild(
   // A reply is one level below its parent, which is the nearest comment above it that's less deep.
   // Any other comment is at the top level.
   claim every index, node in result {
-    hangs_from(places_of(result), index, sure_parent(node.reply), node.depth)
+    hangs_from(places_of(result), index, parent_in_tree(node.reply), node.depth)
   }
 
   comments = archive.comments
-  var replies = List.filled_by(comments.size, at => settle(archive, nicknames, instructions, at))
+  var replies =
+    List.filled_by(comments.size, at => decisions.settle(archive, nicknames, instructions, at))
   var order: List<Size> = List.filled_by(comments.size, at => at)
   order.sort_by(at => (comments[at].answer, comments[at].posted, comments[at].id))
 
   spec recovered = replies
-  links = replies.map(reply => sure_parent(reply))
+  links = replies.map(reply => parent_in_tree(reply))
   places = walk.depth_first(links, order)
   prove every at in 0..comments.size { walk.visits(places, at) == 1 } by {
     is_reached(comments, links, places, at)
@@ -101,57 +99,8 @@ pub fn rebuild(
   nodes
 }
 
-// Whether `settled` is what was recovered, changed only as a decision about it should change it.
-spec fn is_settled(
-  settled: Reply?,
-  recovered: Reply?,
-  decision: Decision?,
-  comments: [Comment],
-  stored: Comment,
-) -> Bool {
-  made = decision else return settled == recovered
-  settled is some(reply)
-    and recovered is some(finding)
-    and rules.is_decided(reply, finding.parent, made, comments, stored)
-}
-
-// Whether a decision is just what an instruction comes to. There's none without one.
-spec fn follows(
-  decision: Decision?,
-  recovered: Reply?,
-  instruction: Instruction?,
-  comments: [Comment],
-  stored: Comment,
-) -> Bool {
-  given = instruction else return decision is none
-  recovered is some(finding) and rules.comes_to(given, decision, finding.parent, comments, stored)
-}
-
-fn settle(
-  archive: Archive,
-  nicknames: Nicknames,
-  instructions: Map<Size, Instruction>,
-  at: Size,
-) -> Reply? {
-  require at < archive.comments.size
-  proved require rules.are_possible(instructions, archive.comments)
-  spec comments = archive.comments
-  spec undecided = parents.recover(archive, nicknames, at)
-  claim if result is some(reply) { rules.is_faithful(reply, comments, comments[at]) }
-  claim decision_of(result) is not none or rules.is_recovered(result, comments, nicknames, at)
-  claim is_settled(result, undecided, decision_of(result), comments, comments[at])
-  claim follows(decision_of(result), undecided, instructions.get(at), comments, comments[at])
-
-  recovered = try parents.recover(archive, nicknames, at)
-  instruction = instructions.get(at) else return recovered
-  stored = archive.comments[at]
-  decision = parents.decision_from(instruction, recovered.parent, archive.comments, stored)
-    else return recovered
-  parents.decide(recovered, decision, archive.comments, stored)
-}
-
-// The comment that a reply goes under, whether it was found or decided.
-fn sure_parent(reply: Reply?) -> Size? {
+// The comment that a reply goes under, whether it was found, decided or guessed by `latest`.
+fn parent_in_tree(reply: Reply?) -> Size? {
   claim every at: Size {
     (result == at)
       == (reply?.parent == :found(at)

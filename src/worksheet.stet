@@ -2,10 +2,11 @@
 import csv
 import ./archive { Archive }
 import ./comments { Comment }
+import ./decisions { Instruction }
 import ./escaping { escaped }
 import ./judging { Entry }
 import ./nicknames { Nicknames }
-import ./parents { Instruction, Parent }
+import ./parents { Parent }
 import ./rules
 import ./trees { Node }
 
