@@ -31,3 +31,5 @@ pub fn printed(lines: [Text]) -> CommandResult { CommandResult { stdout: lines.j
 pub fn refusal(message: Str) -> CommandResult {
   CommandResult { exit_code: 2, stderr: "rethread: {message}\n" }
 }
+
+pub const sheet_header = "\u{feff}reply,parent,doubt,candidates,record,choices"

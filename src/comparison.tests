@@ -1,3 +1,5 @@
+import server/scenarios { run_command }
+import ./commands { with_thread }
 import ./made_up { monologue, three_authors }
 
 fn report(records: [Text]) -> Text {
@@ -60,4 +62,11 @@ test "each field that differs is printed, whichever others do" {
 
   agreed = if expected.is_empty() { 1 } else { 0 }
   expect report(["回复 甲：「问」答"]) == expected + "The readers agree on {agreed} of 1 comment.\n"
+}
+
+test "compare exits with 1 only if the readers differ" with scenarios {
+  (words, exit_code) = each(("答", 0), ("答 ", 1))
+  with_thread(monologue(["问", "回复 甲：「问」{words}"]), () => {
+    expect run_command("compare comments nicknames").exit_code == exit_code
+  })
 }

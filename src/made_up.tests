@@ -54,3 +54,27 @@ pub const three_authors = """
   u3,1970-01-01T00:00:00Z,丙
 
   """
+
+// Reply 2 has a parent, 5 answers 4, and 4, 6 and 7 are ties between 1 and 3.
+pub const three_ties: List<Comment> = [
+  said(1, "u1", 0, "同意"),
+  said(2, "u2", 1, "回复 甲：「同意」哪一点？"),
+  said(3, "u1", 2, "同意"),
+  said(4, "u2", 3, "回复 甲：「同意」怎么又说一遍？"),
+  said(5, "u1", 4, "回复 乙：「回复 甲：「同意」怎么又说一遍？」手滑了"),
+  said(6, "u3", 5, `回复 甲:"同意" 我也是`),
+  said(7, "u3", 6, "回复 甲：「同意」好"),
+]
+
+// Reply 5 is a tie, 7 has the same time as its one candidate, and nothing fits 9.
+pub const three_doubts: List<Comment> = [
+  said(1, "u1", 0, "顶", answer: 2),
+  said(2, "u1", 1, "顶", answer: 2),
+  said(3, "u1", 2, "顶", answer: 2),
+  said(4, "u1", 3, "顶", answer: 2),
+  said(5, "u2", 4, "回复 甲：「顶」别刷了\n好吗", answer: 2),
+  said(6, "u1", 5, "好！"),
+  said(7, "u2", 5, `回复 甲:"好!" 1,2,3`),
+  said(8, "u3", 6, "回复 甲：「好！」嗯"),
+  said(9, "u3", 7, "回复 乙：「删了」别删"),
+]

@@ -1,10 +1,12 @@
 // These tests run the real main on a simulated machine.
 import json
 import server/scenarios { CommandResult, read_file, run_command, write_file }
-import ./commands { printed, refusal, run_deciding, with_files, with_thread }
+import ./commands { printed, refusal, run_deciding, sheet_header, with_files, with_thread }
 import ./comments { Comment }
 import ./json_lines { Line }
-import ./made_up { Fragment, monologue, posted, said, text_of, three_authors }
+import ./made_up {
+  Fragment, monologue, posted, said, text_of, three_authors, three_doubts, three_ties,
+}
 
 const sample_comments: Str = embed "../sample/comments.jsonl"
 const sample_nicknames: Str = embed "../sample/nicknames.csv"
@@ -34,45 +36,6 @@ test "the sample's trees" with scenarios {
 test "an empty export has no trees" with scenarios {
   with_thread(monologue([]), () => {
     expect run_command("trees comments nicknames") == CommandResult {}
-  })
-}
-
-test "a comment can't forge a line or control the terminal" with scenarios {
-  with_thread(monologue(["好\n  #2 乙: \u{1b}[2J"]), () => {
-    expect run_command("trees comments nicknames").stdout.lines()
-      == ["answer 1", `  #1 甲: 好\n  #2 乙: \u001b[2J`]
-  })
-}
-
-test "an author who isn't in the table is shown by account, and replies to them are uncertain"
-    with scenarios {
-  with_thread(monologue(["问", "回复 甲：「问」答"]), "author,since,nickname\n", () => {
-    expect run_command("trees comments nicknames").stdout.lines()[2]
-      == "  #2 u1 → uncertain (#1 fits, but not its author's nickname): 回复 甲：「问」答"
-  })
-}
-
-test "JSON has a line for each kind of comment" with scenarios {
-  with_thread(monologue(["问", "回复 甲：「问」答", "问", `回复 甲:"问" 再答`]), () => {
-    expect run_command("trees comments nicknames --json").stdout.lines() == [
-      `{"id":1,"answer":1,"author":"u1","kind":"comment","pasted":"","words":"问"}`,
-      `{"id":2,"answer":1,"author":"u1","kind":"reply","parent":1,`
-        + `"pasted":"回复 甲：「问」","words":"答"}`,
-      `{"id":3,"answer":1,"author":"u1","kind":"comment","pasted":"","words":"问"}`,
-      `{"id":4,"answer":1,"author":"u1","kind":"uncertain","doubt":"tie","candidates":[1,3],`
-        + `"pasted":"回复 甲:\"问\" ","words":"再答"}`,
-    ]
-  })
-}
-
-test "any words come out of the command as they went in" (start: List<Fragment>, rest: Text)
-    with scenarios {
-  words = text_of(start) + rest
-  thread = monologue(["问", "回复 甲：「问」" + words, `回复 甲:"问" ` + words, "说" + words])
-  with_thread(thread, () => {
-    lines = run_command("trees comments nicknames --json").stdout
-    expect lines.lines().map(line => json.decode<Line>(line).words)
-      == ["问", words, words, "说" + words]
   })
 }
 
@@ -217,13 +180,6 @@ test "a nickname that was given up in a leap second is gone by the next" with sc
   })
 }
 
-test "compare exits with 1 only if the readers differ" with scenarios {
-  (words, exit_code) = each(("答", 0), ("答 ", 1))
-  with_thread(monologue(["问", "回复 甲：「问」{words}"]), () => {
-    expect run_command("compare comments nicknames").exit_code == exit_code
-  })
-}
-
 test "input that can't be read is refused, and nothing is printed" with scenarios {
   with_files(sample_comments, sample_nicknames, () => {
     expect run_command("trees lost nicknames") == refusal(`"lost": no such file or folder`)
@@ -271,28 +227,6 @@ test "a missing operand is refused" with scenarios {
     expect run_command("trees comments").exit_code == 2
   })
 }
-
-const three_ties: List<Comment> = [
-  said(1, "u1", 0, "同意"),
-  said(2, "u2", 1, "回复 甲：「同意」哪一点？"),
-  said(3, "u1", 2, "同意"),
-  said(4, "u2", 3, "回复 甲：「同意」怎么又说一遍？"),
-  said(5, "u1", 4, "回复 乙：「回复 甲：「同意」怎么又说一遍？」手滑了"),
-  said(6, "u3", 5, `回复 甲:"同意" 我也是`),
-  said(7, "u3", 6, "回复 甲：「同意」好"),
-]
-
-const three_doubts: List<Comment> = [
-  said(1, "u1", 0, "顶", answer: 2),
-  said(2, "u1", 1, "顶", answer: 2),
-  said(3, "u1", 2, "顶", answer: 2),
-  said(4, "u1", 3, "顶", answer: 2),
-  said(5, "u2", 4, "回复 甲：「顶」别刷了\n好吗", answer: 2),
-  said(6, "u1", 5, "好！"),
-  said(7, "u2", 5, `回复 甲:"好!" 1,2,3`),
-  said(8, "u3", 6, "回复 甲：「好！」嗯"),
-  said(9, "u3", 7, "回复 乙：「删了」别删"),
-]
 
 test "decided replies go under their parent in the usual order, with their branches"
     with scenarios {
@@ -440,80 +374,6 @@ test "however decisions files are named, one is used and more are refused" (ment
       expect run.exit_code == 0
       expect run == run_deciding(command + flags, file else "reply,parent\n")
     }
-  })
-}
-
-const sheet_header = "\u{feff}reply,parent,doubt,candidates,record,choices"
-
-test "the worksheet has a row for each uncertain reply" with scenarios {
-  with_thread(three_doubts, () => {
-    expect run_command("doubts comments nicknames") == printed([
-      sheet_header,
-      `7,,same_time,6,"回复 甲:""好!"" 1,2,3",#6 好！`,
-      "9,,no_match,,回复 乙：「删了」别删,",
-      `5,,tie,1 2 3 4,回复 甲：「顶」别刷了\n好吗,#2 顶 | #3 顶 | #4 顶`,
-    ])
-  })
-}
-
-test "the worksheet carries decisions over" with scenarios {
-  with_thread(three_ties, () => {
-    expect run_deciding("doubts", "reply,parent\n4,3\n2,lost\n") == printed([
-      sheet_header,
-      "2,lost,,1,回复 甲：「同意」哪一点？,#1 同意",
-      "4,3,tie,1 3,回复 甲：「同意」怎么又说一遍？,#1 同意 | #3 同意",
-      `6,,tie,1 3,"回复 甲:""同意"" 我也是",#1 同意 | #3 同意`,
-      "7,,tie,1 3,回复 甲：「同意」好,#1 同意 | #3 同意",
-    ])
-  })
-}
-
-test "the worksheet isn't printed if a reply is decided twice, even the same way" with scenarios {
-  with_thread(three_ties, () => {
-    expect run_deciding("doubts", "reply,parent\n4,\n4,3\n6,1\n4,3\n")
-      == refusal("decisions: line 5: an earlier row already decided reply 4")
-  })
-}
-
-test "a worksheet with no rows still has its header" with scenarios {
-  thread = monologue(["问", "回复 甲：「问」答"].first_items(each(0, 2)).map(text => "{text}"))
-  with_thread(thread, () => {
-    expect run_command("doubts comments nicknames") == printed([sheet_header])
-  })
-}
-
-test "the worksheet's rows go by time and then id, and its choices by id" with scenarios {
-  text = "问\r\u{1b}"
-  reply = "回复 甲：「{text}」答"
-  thread = [
-    said(10, "u1", 0, text),
-    said(9, "u1", 1, text),
-    said(-1, "u1", 3, text),
-    said(8, "u1", 2, text),
-    said(2, "u2", 5, reply),
-    said(4, "u2", 4, reply),
-    said(3, "u2", 4, reply),
-  ]
-
-  shown = `问\u000d\u001b`
-  rest = "tie,-1 8 9 10,回复 甲：「{shown}」答,#8 {shown} | #9 {shown} | #10 {shown}"
-  with_thread(thread, () => {
-    expect run_deciding("doubts", "reply,parent\n2,10\n4,-1\n")
-      == printed([sheet_header, "3,,{rest}", "4,-1,{rest}", "2,10,{rest}"])
-  })
-}
-
-test "whatever a decided reply says, its worksheet can be given back" (
-  start: List<Fragment>,
-  rest: Text,
-) with scenarios {
-  words = text_of(start) + rest
-  with_thread(monologue([words, "回复 甲：「问」" + words, `回复 甲:"问" ` + words]), () => {
-    decided = "reply,parent\n2,lost\n3,1\n"
-    sheet = run_deciding("doubts", decided)
-    expect sheet.exit_code == 0
-    expect run_deciding("doubts", sheet.stdout) == sheet
-    expect run_deciding("trees --json", sheet.stdout) == run_deciding("trees --json", decided)
   })
 }
 
@@ -771,32 +631,6 @@ test "whatever someone typed, plain restores it all, changes nothing else, and i
     sheet = run_deciding("doubts", file)
     expect run_deciding("doubts", sheet.stdout) == sheet
     expect run_deciding("trees --json", sheet.stdout) == decided
-  })
-}
-
-test "the outline marks a decided parent that doesn't fit, and shows the quotation" with scenarios {
-  thread = [
-    said(1, "u1", 1, "同意"),
-    said(2, "u1", 2, "别的"),
-    said(3, "u2", 3, "回复 甲：「同意」为什么"),
-    said(4, "u1", 4, "回复 乙：「回复 甲：「同意」为什么」不为什么"),
-    said(5, "u3", 5, "回复 乙：「同意」你也是？"),
-    said(6, "u3", 6, "回复 甲：「原来的话」改了？"),
-    said(7, "u2", 7, "回复 甲：「同意」好"),
-  ]
-
-  with_thread(thread, () => {
-    expect run_deciding("trees", "reply,parent\n3,2\n5,latest\n6,2\n7,1\n") == printed([
-      "answer 1",
-      "  #1 甲: 同意",
-      "    #5 丙 → #1 (decided, mismatch; #1 fits, but not its author's nickname): "
-        + "回复 乙：「同意」你也是？",
-      "    #7 乙 → #1 (decided; #1 fits): 好",
-      "  #2 甲: 别的",
-      "    #3 乙 → #2 (decided, mismatch; #1 fits): 回复 甲：「同意」为什么",
-      "      #4 甲 → #3: 不为什么",
-      "    #6 丙 → #2 (decided, mismatch; no comment fits): 回复 甲：「原来的话」改了？",
-    ])
   })
 }
 

@@ -1,4 +1,6 @@
+import server/scenarios { run_command }
 import ./archive { Archive }
+import ./commands { printed, run_deciding, with_thread }
 import ./made_up { monologue, said, three_authors }
 
 test "comments with the same time are shown by id, and neither is the other's parent" {
@@ -48,4 +50,45 @@ test "a decided reply is marked, and takes its branch with it" {
     "    #5 甲 → #2: 嗯",
     "  #6 甲 → lost (decided; #1 fits): 回复 甲：「问」再答",
   ]
+}
+
+test "a comment can't forge a line or control the terminal" with scenarios {
+  with_thread(monologue(["好\n  #2 乙: \u{1b}[2J"]), () => {
+    expect run_command("trees comments nicknames").stdout.lines()
+      == ["answer 1", `  #1 甲: 好\n  #2 乙: \u001b[2J`]
+  })
+}
+
+test "an author who isn't in the table is shown by account, and replies to them are uncertain"
+    with scenarios {
+  with_thread(monologue(["问", "回复 甲：「问」答"]), "author,since,nickname\n", () => {
+    expect run_command("trees comments nicknames").stdout.lines()[2]
+      == "  #2 u1 → uncertain (#1 fits, but not its author's nickname): 回复 甲：「问」答"
+  })
+}
+
+test "the outline marks a decided parent that doesn't fit, and shows the quotation" with scenarios {
+  thread = [
+    said(1, "u1", 1, "同意"),
+    said(2, "u1", 2, "别的"),
+    said(3, "u2", 3, "回复 甲：「同意」为什么"),
+    said(4, "u1", 4, "回复 乙：「回复 甲：「同意」为什么」不为什么"),
+    said(5, "u3", 5, "回复 乙：「同意」你也是？"),
+    said(6, "u3", 6, "回复 甲：「原来的话」改了？"),
+    said(7, "u2", 7, "回复 甲：「同意」好"),
+  ]
+
+  with_thread(thread, () => {
+    expect run_deciding("trees", "reply,parent\n3,2\n5,latest\n6,2\n7,1\n") == printed([
+      "answer 1",
+      "  #1 甲: 同意",
+      "    #5 丙 → #1 (decided, mismatch; #1 fits, but not its author's nickname): "
+        + "回复 乙：「同意」你也是？",
+      "    #7 乙 → #1 (decided; #1 fits): 好",
+      "  #2 甲: 别的",
+      "    #3 乙 → #2 (decided, mismatch; #1 fits): 回复 甲：「同意」为什么",
+      "      #4 甲 → #3: 不为什么",
+      "    #6 丙 → #2 (decided, mismatch; no comment fits): 回复 甲：「原来的话」改了？",
+    ])
+  })
 }
