@@ -1,4 +1,6 @@
-import ./made_up { said }
+import server/scenarios { CommandResult, run_command, write_file }
+import ./commands { refusal, run_deciding, with_thread }
+import ./made_up { monologue, said, three_doubts, three_ties }
 import ./refusals { Refused }
 
 // Neither the ids nor the positions are in order of time.
@@ -12,7 +14,7 @@ fn read(file: Str) -> Map<Size, Instruction> {
   ])
 }
 
-fn refusal(file: Str) -> Text {
+fn complaints(file: Str) -> Text {
   _ = read(file) catch e {
     return match e {
       InvalidRow(damage) => "{damage}"
@@ -81,19 +83,101 @@ test "a row that can't be true is refused, with what's wrong" {
     ("4,3", "comment 3 isn't earlier than reply 4"),
     ("4,4", "comment 4 isn't earlier than reply 4"),
   )
-  expect refusal("reply,parent\n-2,lost\n{row}\n") == "line 3: {reason}"
+  expect complaints("reply,parent\n-2,lost\n{row}\n") == "line 3: {reason}"
 }
 
 test "a refusal names the line on which its row begins" {
   row = each("\"a\nb\",4,3", "\"a\nb\",4", "\"a\nb\",4,9,", "\"a\nb\"c,4,9", "\"a\nb,4,9")
   file = "note,reply,parent\n\n\"a\nb\",-2,lost\n\n{row}\n"
-  expect refusal(file.replace("\n", each("\n", "\r\n"))).lines() is [only]
+  expect complaints(file.replace("\n", each("\n", "\r\n"))).lines() is [only]
     and only.starts_with("line 6: ")
 }
 
 test "the header needs each of the two columns once" {
-  expect refusal("") == "line 1: there's no column reply"
-  expect refusal("4,9\n") == "line 1: there's no column reply"
-  expect refusal("\nreply,Parent\n") == "line 2: there's no column parent"
-  expect refusal("parent,reply,parent\n") == "line 1: there's more than one column parent"
+  expect complaints("") == "line 1: there's no column reply"
+  expect complaints("4,9\n") == "line 1: there's no column reply"
+  expect complaints("\nreply,Parent\n") == "line 2: there's no column parent"
+  expect complaints("parent,reply,parent\n") == "line 1: there's more than one column parent"
+}
+
+test "a bad decisions file is refused by name, and nothing is printed" with scenarios {
+  with_thread(three_doubts, () => {
+    expect run_deciding("trees", "reply,parent\n5,4\n7,6\n")
+      == refusal("decisions: line 3: comment 6 isn't earlier than reply 7")
+    expect run_deciding("trees", "reply,parent\n5,\"4\n")
+      == refusal("decisions: line 2: a quote isn't closed")
+    expect run_deciding("trees", "reply,parent\n5,\"4\n\u{1b}\"\n") == refusal(
+      `decisions: line 2: the parent has to be an id, lost, latest, plain or empty, not "4\x0a\x1b"`
+    )
+    expect run_command("trees comments nicknames --decisions lost")
+      == refusal(`"lost": no such file or folder`)
+    write_file("bad", [0xba, 0xc3])
+    expect run_command("trees comments nicknames --decisions bad")
+      == refusal(`"bad": it isn't UTF-8 text`)
+  })
+}
+
+test "a damaged decisions file reports just its first damage" with scenarios {
+  with_thread(three_ties, () => {
+    expect run_deciding("trees", "reply,parent\n4,99\n6\n1,lost\n7,\"1\n")
+      == refusal("decisions: line 3: a row has a different number of cells than the header")
+  })
+}
+
+test "one run names every refused row, as if those above it weren't there" with scenarios {
+  command = each("trees", "doubts")
+  records: List<Text> = [
+    "同意",
+    "同意",
+    "回复 甲：「同意」为什么",
+    "回复 甲：「同意」是吗",
+    "[已删除]",
+  ]
+  with_thread(monologue(records), () => {
+    expect run_deciding(command, "reply,parent\n3,9\n4,2\n5,1\n3,1\n8,lost\n") == CommandResult {
+      exit_code: 2,
+      stderr: "rethread: decisions: line 2: there's no comment 9 in the export\n"
+        + "rethread: decisions: line 4: comment 5 isn't a reply\n"
+        + "rethread: decisions: line 6: there's no comment 8 in the export\n",
+    }
+  })
+}
+
+// Cells for the thread with three ties, in which 1 and 3 aren't replies and 99 is gone.
+table Cell | text: Str {
+  first    | "1"
+  third    | "3"
+  fourth   | "4"
+  sixth    | "6"
+  seventh  | "7"
+  gone     | "99"
+  lost     | "lost"
+  plain    | "plain"
+  latest   | "latest"
+  empty    | ""
+}
+
+type SomeRows = List<(Cell, Cell)> where it.size <= 10
+
+// The model is the archivist who mends one row for each run. A row is deleted by leaving its line
+// blank, so that the others keep their numbers.
+test "a run names the rows that would be refused one by one, and the rest are accepted" (
+  drawn: SomeRows,
+) with scenarios {
+  with_thread(three_ties, () => {
+    var whole = "reply,parent\n", kept = "reply,parent\n", messages = ""
+    for (reply, parent) in drawn {
+      row = "{reply.text},{parent.text}\n"
+      whole.add(row)
+      message = run_deciding("doubts", kept + row).stderr
+      expect message.lines().size <= 1
+      messages.add(message)
+      kept.add(if message.is_empty() { row } else { "\n" })
+    }
+
+    mended = run_deciding("doubts", kept)
+    expect mended.exit_code == 0
+    expect run_deciding("doubts", whole)
+      == if messages.is_empty() { mended } else { CommandResult { exit_code: 2, stderr: messages } }
+  })
 }

@@ -1,9 +1,11 @@
 // Times around a leap second, as both files may write them.
 import csv
 import time
+import server/scenarios { run_command }
 import ./archive { Archive }
+import ./commands { with_files }
 import ./comments
-import ./made_up { posted }
+import ./made_up { posted, three_authors }
 import ./nicknames { Nicknames }
 import ./parents
 
@@ -108,4 +110,50 @@ test "only the row with the leap second moves, whatever blank rows there are" {
   names = Nicknames.parse("author,since,nickname\n" + rows.map(row => "{blank}{row}\n").join(""))
   (author, last) = (each("u1", "u2", "u3"), utc("2015-06-30T23:59:59.999999Z"))
   expect names.was_called(author, "甲", last, last) == (author == "u2")
+}
+
+test "a leap second comes before the next second, and is all one time" with scenarios {
+  reply = "回复 甲：「同意」为什么？"
+  export = [
+    posted(1, "u1", "2015-07-01T00:00:00.2Z", "同意"),
+    posted(2, "u2", "2015-06-30T23:59:60.5Z", reply),
+    posted(3, "u1", "2015-07-01T07:59:60+08:00", "同意", answer: 2),
+    posted(4, "u2", "2015-07-01T08:00:00+08:00", reply, answer: 2),
+    posted(5, "u1", "2015-06-30T23:59:60.1Z", "同意", answer: 3),
+    posted(6, "u2", "2015-06-30T23:59:60.9Z", reply, answer: 3),
+    posted(7, "u1", "2015-06-30T23:59:59.5Z", "同意", answer: 4),
+    posted(8, "u2", "2015-06-30T23:59:60Z", reply, answer: 4),
+  ]
+
+  with_files(export.join(""), () => {
+    expect run_command("trees comments nicknames").stdout.lines() == [
+      "answer 1",
+      "  #2 乙 → uncertain (no comment fits): {reply}",
+      "  #1 甲: 同意",
+      "answer 2",
+      "  #3 甲: 同意",
+      "    #4 乙 → #3: 为什么？",
+      "answer 3",
+      "  #5 甲: 同意",
+      "  #6 乙 → uncertain (#5 fits, but has the same time): {reply}",
+      "answer 4",
+      "  #7 甲: 同意",
+      "    #8 乙 → #7: 为什么？",
+    ]
+  })
+}
+
+test "a nickname that was given up in a leap second is gone by the next" with scenarios {
+  export = [
+    posted(1, "u1", "2015-07-01T00:00:00.2Z", "同意"),
+    posted(2, "u2", "2015-07-01T00:01:00Z", "回复 甲：「同意」为什么？"),
+  ]
+
+  with_files(export.join(""), three_authors + "u1,2015-06-30T23:59:60.5Z,丁\n", () => {
+    expect run_command("trees comments nicknames").stdout.lines() == [
+      "answer 1",
+      "  #1 丁: 同意",
+      "  #2 乙 → uncertain (#1 fits, but not its author's nickname): 回复 甲：「同意」为什么？",
+    ]
+  })
 }

@@ -39,147 +39,6 @@ test "an empty export has no trees" with scenarios {
   })
 }
 
-test "a reply to a lost comment keeps its words, whatever marks are in them" with scenarios {
-  thread = [
-    said(2, "u2", 5, "回复 甲：「他说「好」少了个」吧"),
-    said(3, "u3", 6, `回复 甲:"他说:"好" 少了个" 吧`),
-  ]
-
-  with_thread(thread, () => {
-    expect run_command("trees comments nicknames --json").stdout.lines() == [
-      `{"id":2,"answer":1,"author":"u2","kind":"uncertain","doubt":"no_match","candidates":[],`
-        + `"pasted":"回复 甲：「他说「好」","words":"少了个」吧"}`,
-      `{"id":3,"answer":1,"author":"u3","kind":"uncertain","doubt":"no_match","candidates":[],`
-        + `"pasted":"回复 甲:\"他说:\"好\" ","words":"少了个\" 吧"}`,
-    ]
-    expect run_command("compare comments nicknames")
-      == CommandResult { stdout: "The readers agree on 2 of 2 comments.\n" }
-  })
-}
-
-test "a nested quotation's tail is left in the words only if its comment is lost" with scenarios {
-  nested = "回复 乙：「回复 甲：「同意」为什么？」不为什么"
-  clipped = "回复 丙：「{"一二三四五六七八九十".repeat(3)}……」"
-  thread = [
-    said(1, "u1", 0, "同意"),
-    said(2, "u2", 1, "回复 甲：「同意」为什么？"),
-    said(3, "u1", 2, nested),
-    said(6, "u1", 2, nested, answer: 2),
-    said(8, "u2", 3, clipped + "太长了", answer: 2),
-  ]
-
-  with_thread(thread, () => {
-    expect run_command("trees comments nicknames --json").stdout.lines() == [
-      `{"id":1,"answer":1,"author":"u1","kind":"comment","pasted":"","words":"同意"}`,
-      `{"id":2,"answer":1,"author":"u2","kind":"reply","parent":1,`
-        + `"pasted":"回复 甲：「同意」","words":"为什么？"}`,
-      `{"id":3,"answer":1,"author":"u1","kind":"reply","parent":2,`
-        + `"pasted":"回复 乙：「回复 甲：「同意」为什么？」","words":"不为什么"}`,
-      `{"id":6,"answer":2,"author":"u1","kind":"uncertain","doubt":"no_match","candidates":[],`
-        + `"pasted":"回复 乙：「回复 甲：「同意」","words":"为什么？」不为什么"}`,
-      `{"id":8,"answer":2,"author":"u2","kind":"uncertain","doubt":"no_match","candidates":[],`
-        + `"pasted":"`
-        + clipped
-        + `","words":"太长了"}`,
-    ]
-  })
-}
-
-test "comments are a tie only if they fit by nickname too" with scenarios {
-  reply = "回复 甲：「同意」为什么？"
-  thread = [
-    said(1, "u2", 0, "同意"),
-    said(2, "u3", 1, "同意"),
-    said(4, "u2", 5, reply),
-    said(5, "u2", 0, "同意", answer: 2),
-    said(7, "u3", 5, reply, answer: 2),
-    said(8, "u1", 0, "同意", answer: 3),
-    said(9, "u2", 1, "同意", answer: 3),
-    said(10, "u1", 2, "同意", answer: 3),
-    said(11, "u3", 5, reply, answer: 3),
-  ]
-
-  with_thread(thread, () => {
-    expect run_command("trees comments nicknames").stdout.lines() == [
-      "answer 1",
-      "  #1 乙: 同意",
-      "  #2 丙: 同意",
-      "  #4 乙 → uncertain (#1, #2 fit, but not their authors' nicknames): {reply}",
-      "answer 2",
-      "  #5 乙: 同意",
-      "  #7 丙 → uncertain (#5 fits, but not its author's nickname): {reply}",
-      "answer 3",
-      "  #8 甲: 同意",
-      "  #9 乙: 同意",
-      "  #10 甲: 同意",
-      "  #11 丙 → uncertain (#8, #10 fit equally well): {reply}",
-    ]
-  })
-}
-
-test "candidates with the wrong nickname are all listed, and the shortest is cut" with scenarios {
-  thread = [
-    said(1, "u2", 0, "好"),
-    said(2, "u3", 1, "好」吧"),
-    said(4, "u2", 5, "回复 甲：「好」吧」行"),
-  ]
-
-  with_thread(thread, () => {
-    expect run_command("trees comments nicknames --json").stdout.lines() == [
-      `{"id":1,"answer":1,"author":"u2","kind":"comment","pasted":"","words":"好"}`,
-      `{"id":2,"answer":1,"author":"u3","kind":"comment","pasted":"","words":"好」吧"}`,
-      `{"id":4,"answer":1,"author":"u2","kind":"uncertain","doubt":"wrong_nickname",`
-        + `"candidates":[1,2],"pasted":"回复 甲：「好」","words":"吧」行"}`,
-    ]
-  })
-}
-
-test "a leap second comes before the next second, and is all one time" with scenarios {
-  reply = "回复 甲：「同意」为什么？"
-  export = [
-    posted(1, "u1", "2015-07-01T00:00:00.2Z", "同意"),
-    posted(2, "u2", "2015-06-30T23:59:60.5Z", reply),
-    posted(3, "u1", "2015-07-01T07:59:60+08:00", "同意", answer: 2),
-    posted(4, "u2", "2015-07-01T08:00:00+08:00", reply, answer: 2),
-    posted(5, "u1", "2015-06-30T23:59:60.1Z", "同意", answer: 3),
-    posted(6, "u2", "2015-06-30T23:59:60.9Z", reply, answer: 3),
-    posted(7, "u1", "2015-06-30T23:59:59.5Z", "同意", answer: 4),
-    posted(8, "u2", "2015-06-30T23:59:60Z", reply, answer: 4),
-  ]
-
-  with_files(export.join(""), () => {
-    expect run_command("trees comments nicknames").stdout.lines() == [
-      "answer 1",
-      "  #2 乙 → uncertain (no comment fits): {reply}",
-      "  #1 甲: 同意",
-      "answer 2",
-      "  #3 甲: 同意",
-      "    #4 乙 → #3: 为什么？",
-      "answer 3",
-      "  #5 甲: 同意",
-      "  #6 乙 → uncertain (#5 fits, but has the same time): {reply}",
-      "answer 4",
-      "  #7 甲: 同意",
-      "    #8 乙 → #7: 为什么？",
-    ]
-  })
-}
-
-test "a nickname that was given up in a leap second is gone by the next" with scenarios {
-  export = [
-    posted(1, "u1", "2015-07-01T00:00:00.2Z", "同意"),
-    posted(2, "u2", "2015-07-01T00:01:00Z", "回复 甲：「同意」为什么？"),
-  ]
-
-  with_files(export.join(""), three_authors + "u1,2015-06-30T23:59:60.5Z,丁\n", () => {
-    expect run_command("trees comments nicknames").stdout.lines() == [
-      "answer 1",
-      "  #1 丁: 同意",
-      "  #2 乙 → uncertain (#1 fits, but not its author's nickname): 回复 甲：「同意」为什么？",
-    ]
-  })
-}
-
 test "input that can't be read is refused, and nothing is printed" with scenarios {
   with_files(sample_comments, sample_nicknames, () => {
     expect run_command("trees lost nicknames") == refusal(`"lost": no such file or folder`)
@@ -198,27 +57,6 @@ test "a repeated id is refused by every command, and nothing is printed" with sc
     write_file("twice", sample_comments + sample_comments)
     expect run_command("{each("trees", "doubts", "compare")} twice nicknames")
       == refusal("twice: line 12: there's already a comment 1")
-  })
-}
-
-test "the nickname table's unknown columns may share a name, but its own may not" with scenarios {
-  command = "{each("trees", "doubts", "compare")} comments nicknames"
-  with_thread([said(1, "u1", 2, "同意"), said(2, "u2", 3, "回复 甲：「同意」为什么")], () => {
-    expected = run_command(command)
-    expect expected.exit_code == 0
-    write_file(
-      "nicknames",
-      """
-        note,author,since,note,nickname
-        旧表,u1,1970-01-01T00:00:00Z,,甲
-        ,u2,1970-01-01T00:00:00Z,"改过,一次",乙
-        """,
-    )
-    expect run_command(command) == expected
-
-    again = each("author", "since", "nickname")
-    write_file("nicknames", "author,since,nickname,{again}\nu1,1970-01-01T00:00:00Z,甲,丁\n")
-    expect run_command(command) == refusal("nicknames: two columns have the same name, on line 1")
   })
 }
 
@@ -310,23 +148,6 @@ test "a spreadsheet's decisions can overrule a parent that was found" with scena
       "    #4 甲 → #3: 不为什么",
       "  #7 丙 → lost (decided; no comment fits): 回复 乙：「删了」别删",
     ])
-  })
-}
-
-test "a bad decisions file is refused by name, and nothing is printed" with scenarios {
-  with_thread(three_doubts, () => {
-    expect run_deciding("trees", "reply,parent\n5,4\n7,6\n")
-      == refusal("decisions: line 3: comment 6 isn't earlier than reply 7")
-    expect run_deciding("trees", "reply,parent\n5,\"4\n")
-      == refusal("decisions: line 2: a quote isn't closed")
-    expect run_deciding("trees", "reply,parent\n5,\"4\n\u{1b}\"\n") == refusal(
-      `decisions: line 2: the parent has to be an id, lost, latest, plain or empty, not "4\x0a\x1b"`
-    )
-    expect run_command("trees comments nicknames --decisions lost")
-      == refusal(`"lost": no such file or folder`)
-    write_file("bad", [0xba, 0xc3])
-    expect run_command("trees comments nicknames --decisions bad")
-      == refusal(`"bad": it isn't UTF-8 text`)
   })
 }
 
@@ -631,70 +452,5 @@ test "whatever someone typed, plain restores it all, changes nothing else, and i
     sheet = run_deciding("doubts", file)
     expect run_deciding("doubts", sheet.stdout) == sheet
     expect run_deciding("trees --json", sheet.stdout) == decided
-  })
-}
-
-test "one run names every refused row, as if those above it weren't there" with scenarios {
-  command = each("trees", "doubts")
-  records: List<Text> = [
-    "同意",
-    "同意",
-    "回复 甲：「同意」为什么",
-    "回复 甲：「同意」是吗",
-    "[已删除]",
-  ]
-  with_thread(monologue(records), () => {
-    expect run_deciding(command, "reply,parent\n3,9\n4,2\n5,1\n3,1\n8,lost\n") == CommandResult {
-      exit_code: 2,
-      stderr: "rethread: decisions: line 2: there's no comment 9 in the export\n"
-        + "rethread: decisions: line 4: comment 5 isn't a reply\n"
-        + "rethread: decisions: line 6: there's no comment 8 in the export\n",
-    }
-  })
-}
-
-test "a damaged decisions file reports just its first damage" with scenarios {
-  with_thread(three_ties, () => {
-    expect run_deciding("trees", "reply,parent\n4,99\n6\n1,lost\n7,\"1\n")
-      == refusal("decisions: line 3: a row has a different number of cells than the header")
-  })
-}
-
-// Cells for the thread with three ties, in which 1 and 3 aren't replies and 99 is gone.
-table Cell | text: Str {
-  first    | "1"
-  third    | "3"
-  fourth   | "4"
-  sixth    | "6"
-  seventh  | "7"
-  gone     | "99"
-  lost     | "lost"
-  plain    | "plain"
-  latest   | "latest"
-  empty    | ""
-}
-
-type SomeRows = List<(Cell, Cell)> where it.size <= 10
-
-// The model is the archivist who mends one row for each run. A row is deleted by leaving its line
-// blank, so that the others keep their numbers.
-test "a run names the rows that would be refused one by one, and the rest are accepted" (
-  drawn: SomeRows,
-) with scenarios {
-  with_thread(three_ties, () => {
-    var whole = "reply,parent\n", kept = "reply,parent\n", messages = ""
-    for (reply, parent) in drawn {
-      row = "{reply.text},{parent.text}\n"
-      whole.add(row)
-      message = run_deciding("doubts", kept + row).stderr
-      expect message.lines().size <= 1
-      messages.add(message)
-      kept.add(if message.is_empty() { row } else { "\n" })
-    }
-
-    mended = run_deciding("doubts", kept)
-    expect mended.exit_code == 0
-    expect run_deciding("doubts", whole)
-      == if messages.is_empty() { mended } else { CommandResult { exit_code: 2, stderr: messages } }
   })
 }

@@ -1,4 +1,6 @@
-import ./made_up { minute }
+import server/scenarios { run_command, write_file }
+import ./commands { refusal, with_thread }
+import ./made_up { minute, said }
 
 // The rows are out of order, and u2 takes the nickname that u1 gave up.
 const table_text = """
@@ -77,4 +79,25 @@ test "any extra columns make no difference, unless one has a name that's used" (
 test "a row may be longer than the library's default limit" {
   long = "author,since,nickname,note\nu1,2015-06-30T23:59:60Z,甲,{"x".repeat(2 << 20)}\n"
   expect Nicknames.parse(long).current("u1") == "甲"
+}
+
+test "the nickname table's unknown columns may share a name, but its own may not" with scenarios {
+  command = "{each("trees", "doubts", "compare")} comments nicknames"
+  with_thread([said(1, "u1", 2, "同意"), said(2, "u2", 3, "回复 甲：「同意」为什么")], () => {
+    expected = run_command(command)
+    expect expected.exit_code == 0
+    write_file(
+      "nicknames",
+      """
+        note,author,since,note,nickname
+        旧表,u1,1970-01-01T00:00:00Z,,甲
+        ,u2,1970-01-01T00:00:00Z,"改过,一次",乙
+        """,
+    )
+    expect run_command(command) == expected
+
+    again = each("author", "since", "nickname")
+    write_file("nicknames", "author,since,nickname,{again}\nu1,1970-01-01T00:00:00Z,甲,丁\n")
+    expect run_command(command) == refusal("nicknames: two columns have the same name, on line 1")
+  })
 }

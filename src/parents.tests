@@ -1,3 +1,5 @@
+import server/scenarios { CommandResult, run_command }
+import ./commands { with_thread }
 import ./comments { Comment }
 import ./made_up { Fragment, said, text_of }
 import ./old_site { OldSite }
@@ -115,4 +117,99 @@ test "a mobile quotation can't run on into the author's full-width words" {
     said(2, "u1", 2, `他说："好" 不对，"好`),
     reply,
   ]) == :found(0)
+}
+
+test "comments are a tie only if they fit by nickname too" with scenarios {
+  reply = "回复 甲：「同意」为什么？"
+  thread = [
+    said(1, "u2", 0, "同意"),
+    said(2, "u3", 1, "同意"),
+    said(4, "u2", 5, reply),
+    said(5, "u2", 0, "同意", answer: 2),
+    said(7, "u3", 5, reply, answer: 2),
+    said(8, "u1", 0, "同意", answer: 3),
+    said(9, "u2", 1, "同意", answer: 3),
+    said(10, "u1", 2, "同意", answer: 3),
+    said(11, "u3", 5, reply, answer: 3),
+  ]
+
+  with_thread(thread, () => {
+    expect run_command("trees comments nicknames").stdout.lines() == [
+      "answer 1",
+      "  #1 乙: 同意",
+      "  #2 丙: 同意",
+      "  #4 乙 → uncertain (#1, #2 fit, but not their authors' nicknames): {reply}",
+      "answer 2",
+      "  #5 乙: 同意",
+      "  #7 丙 → uncertain (#5 fits, but not its author's nickname): {reply}",
+      "answer 3",
+      "  #8 甲: 同意",
+      "  #9 乙: 同意",
+      "  #10 甲: 同意",
+      "  #11 丙 → uncertain (#8, #10 fit equally well): {reply}",
+    ]
+  })
+}
+
+test "candidates with the wrong nickname are all listed, and the shortest is cut" with scenarios {
+  thread = [
+    said(1, "u2", 0, "好"),
+    said(2, "u3", 1, "好」吧"),
+    said(4, "u2", 5, "回复 甲：「好」吧」行"),
+  ]
+
+  with_thread(thread, () => {
+    expect run_command("trees comments nicknames --json").stdout.lines() == [
+      `{"id":1,"answer":1,"author":"u2","kind":"comment","pasted":"","words":"好"}`,
+      `{"id":2,"answer":1,"author":"u3","kind":"comment","pasted":"","words":"好」吧"}`,
+      `{"id":4,"answer":1,"author":"u2","kind":"uncertain","doubt":"wrong_nickname",`
+        + `"candidates":[1,2],"pasted":"回复 甲：「好」","words":"吧」行"}`,
+    ]
+  })
+}
+
+test "a reply to a lost comment keeps its words, whatever marks are in them" with scenarios {
+  thread = [
+    said(2, "u2", 5, "回复 甲：「他说「好」少了个」吧"),
+    said(3, "u3", 6, `回复 甲:"他说:"好" 少了个" 吧`),
+  ]
+
+  with_thread(thread, () => {
+    expect run_command("trees comments nicknames --json").stdout.lines() == [
+      `{"id":2,"answer":1,"author":"u2","kind":"uncertain","doubt":"no_match","candidates":[],`
+        + `"pasted":"回复 甲：「他说「好」","words":"少了个」吧"}`,
+      `{"id":3,"answer":1,"author":"u3","kind":"uncertain","doubt":"no_match","candidates":[],`
+        + `"pasted":"回复 甲:\"他说:\"好\" ","words":"少了个\" 吧"}`,
+    ]
+    expect run_command("compare comments nicknames")
+      == CommandResult { stdout: "The readers agree on 2 of 2 comments.\n" }
+  })
+}
+
+test "a nested quotation's tail is left in the words only if its comment is lost" with scenarios {
+  nested = "回复 乙：「回复 甲：「同意」为什么？」不为什么"
+  clipped = "回复 丙：「{"一二三四五六七八九十".repeat(3)}……」"
+  thread = [
+    said(1, "u1", 0, "同意"),
+    said(2, "u2", 1, "回复 甲：「同意」为什么？"),
+    said(3, "u1", 2, nested),
+    said(6, "u1", 2, nested, answer: 2),
+    said(8, "u2", 3, clipped + "太长了", answer: 2),
+  ]
+
+  with_thread(thread, () => {
+    expect run_command("trees comments nicknames --json").stdout.lines() == [
+      `{"id":1,"answer":1,"author":"u1","kind":"comment","pasted":"","words":"同意"}`,
+      `{"id":2,"answer":1,"author":"u2","kind":"reply","parent":1,`
+        + `"pasted":"回复 甲：「同意」","words":"为什么？"}`,
+      `{"id":3,"answer":1,"author":"u1","kind":"reply","parent":2,`
+        + `"pasted":"回复 乙：「回复 甲：「同意」为什么？」","words":"不为什么"}`,
+      `{"id":6,"answer":2,"author":"u1","kind":"uncertain","doubt":"no_match","candidates":[],`
+        + `"pasted":"回复 乙：「回复 甲：「同意」","words":"为什么？」不为什么"}`,
+      `{"id":8,"answer":2,"author":"u2","kind":"uncertain","doubt":"no_match","candidates":[],`
+        + `"pasted":"`
+        + clipped
+        + `","words":"太长了"}`,
+    ]
+  })
 }
