@@ -1,9 +1,10 @@
-import ./made_up { said, three_authors }
-
-fn reply_at(at: Int) -> Comment { said(at, "u9", at, "回复 甲：「同意」为什么") }
+// `latest` and `plain` have their own tests, in latest.tests and plain.tests.
+import server/scenarios
+import ./commands { printed, run_deciding, with_thread }
+import ./made_up { reply_at, said, three_authors, three_ties }
 
 // Settles the last comment of a thread.
-fn settle_last(thread: List<Comment>, instruction: Instruction) -> Reply {
+pub fn settle_last(thread: List<Comment>, instruction: Instruction) -> Reply {
   last = thread.size - 1
   settle(Archive(thread), Nicknames.parse(three_authors), Map.of_pairs([(last, instruction)]), last)
     else panic("the last comment is a reply")
@@ -51,25 +52,87 @@ test "if the decided parent is lost or was edited, the shortest quotation is tak
   expect decide_last(thread, each(:answered(0), :lost)).reading.words == "的」呢"
 }
 
-fn latest_for_last(thread: List<Comment>) -> Decision? {
-  if settle_last(thread, :latest).parent is :decided(decision, _, _) { decision } else { none }
+test "decided replies go under their parent in the usual order, with their branches"
+    with scenarios {
+  with_thread(three_ties, () => {
+    expect run_deciding("trees", "reply,parent\n6,3\n7,\n4,3\n") == printed([
+      "answer 1",
+      "  #1 甲: 同意",
+      "    #2 乙 → #1: 哪一点？",
+      "  #3 甲: 同意",
+      "    #4 乙 → #3 (decided; #1, #3 fit equally well): 怎么又说一遍？",
+      "      #5 甲 → #4: 手滑了",
+      "    #6 丙 → #3 (decided; #1, #3 fit equally well): 我也是",
+      "  #7 丙 → uncertain (#1, #3 fit equally well): 回复 甲：「同意」好",
+    ])
+  })
 }
 
-fn agreed(id: Int, at: Int) -> Comment { said(id, "u1", at, "同意") }
+test "a decision moves its own reply's cut, and not that of one just like it" with scenarios {
+  reply = "回复 甲：「好」啊」真的"
+  thread = [
+    said(1, "u1", 0, "好"),
+    said(2, "u1", 1, "好」啊"),
+    said(3, "u2", 2, reply),
+    said(4, "u3", 3, reply),
+  ]
 
-test "latest goes by time, and then by the highest id, wherever they are in the export" {
-  expect latest_for_last([agreed(30, 1), agreed(10, 3), agreed(20, 2), reply_at(4)]) == :answered(1)
-  expect latest_for_last([agreed(-9, 2), agreed(10, 2), agreed(9, 2), agreed(30, 1), reply_at(4)])
-    == :answered(1)
+  with_thread(thread, () => {
+    expect run_deciding("trees --json", "reply,parent\n3,2\n") == printed([
+      `{"id":1,"answer":1,"author":"u1","kind":"comment","pasted":"","words":"好"}`,
+      `{"id":2,"answer":1,"author":"u1","kind":"comment","pasted":"","words":"好」啊"}`,
+      `{"id":3,"answer":1,"author":"u2","kind":"decided","parent":2,"doubt":"tie",`
+        + `"candidates":[1,2],"pasted":"回复 甲：「好」啊」","words":"真的"}`,
+      `{"id":4,"answer":1,"author":"u3","kind":"uncertain","doubt":"tie","candidates":[1,2],`
+        + `"pasted":"回复 甲：「好」","words":"啊」真的"}`,
+    ])
+  })
 }
 
-test "latest takes only a candidate, however recent another comment is" {
-  expect latest_for_last([agreed(1, 1), said(2, "u2", 2, "同意"), reply_at(3)]) == :answered(0)
-  expect latest_for_last([said(2, "u1", 2, "反对"), reply_at(3)]) is none
+test "a reply whose decided parent is lost or was edited is cut as for no_match" with scenarios {
+  thread = [
+    said(1, "u1", 0, "他说「好」吧"),
+    said(2, "u2", 1, "回复 甲：「他说「好」吧」是吗"),
+    said(3, "u3", 2, "该评论已被修改"),
+    said(4, "u1", 3, `回复 丙:"原来的话" 不对`),
+  ]
+
+  with_thread(thread, () => {
+    expect run_deciding("trees --json", "reply,parent\n2,lost\n4,3\n") == printed([
+      `{"id":1,"answer":1,"author":"u1","kind":"comment","pasted":"","words":"他说「好」吧"}`,
+      `{"id":2,"answer":1,"author":"u2","kind":"decided","candidates":[1],`
+        + `"pasted":"回复 甲：「他说「好」","words":"吧」是吗"}`,
+      `{"id":3,"answer":1,"author":"u3","kind":"comment","pasted":"","words":"该评论已被修改"}`,
+      `{"id":4,"answer":1,"author":"u1","kind":"decided","parent":3,"doubt":"no_match",`
+        + `"candidates":[],"pasted":"回复 丙:\"原来的话\" ","words":"不对"}`,
+    ])
+  })
 }
 
-test "latest passes over a candidate with the reply's own timestamp" {
-  expect latest_for_last([agreed(1, 1), agreed(2, 2), agreed(9, 3), reply_at(3)]) == :answered(1)
-  expect latest_for_last([agreed(9, 3), reply_at(3)]) is none
-  expect latest_for_last([agreed(8, 3), agreed(9, 3), reply_at(3)]) is none
+test "a spreadsheet's decisions can overrule a parent that was found" with scenarios {
+  thread = [
+    said(1, "u1", 0, "同意"),
+    said(2, "u3", 1, "同意"),
+    said(3, "u2", 2, "回复 甲：「同意」为什么？"),
+    said(4, "u1", 3, "回复 乙：「回复 甲：「同意」为什么？」不为什么"),
+    said(5, "u2", 4, "回复 甲：「同意」我不同意"),
+    said(6, "u1", 5, "回复 丁：「同意」谢谢"),
+    said(7, "u3", 6, "回复 乙：「删了」别删"),
+  ]
+
+  sheet = "\u{feff}parent,note,reply\r\nlost,\"甲说过两次,删了一条\",3\r\n2,,5\r\n2,丙曾叫丁,6\r\n"
+    + "lost,,7\r\n,以后再看,99\r\n"
+  with_thread(thread, () => {
+    expect run_deciding("trees", sheet) == printed([
+      "answer 1",
+      "  #1 甲: 同意",
+      "  #2 丙: 同意",
+      "    #5 乙 → #2 (decided, mismatch; #1 fits): 回复 甲：「同意」我不同意",
+      "    #6 甲 → #2 (decided, mismatch; #1, #2 fit, but not their authors' nicknames): "
+        + "回复 丁：「同意」谢谢",
+      "  #3 乙 → lost (decided; #1 fits): 回复 甲：「同意」为什么？",
+      "    #4 甲 → #3: 不为什么",
+      "  #7 丙 → lost (decided; no comment fits): 回复 乙：「删了」别删",
+    ])
+  })
 }

@@ -46,6 +46,9 @@ pub fn monologue(records: [Text]) -> List<Comment> {
   List.filled_by(records.size, at => said(at + 1, "u1", at, records[at]))
 }
 
+// A reply to 甲's `同意`, whose id is its minute.
+pub fn reply_at(minutes: Int) -> Comment { said(minutes, "u9", minutes, "回复 甲：「同意」为什么") }
+
 // A nickname table in which nobody ever changes theirs.
 pub const three_authors = """
   author,since,nickname

@@ -1,7 +1,7 @@
 import server/scenarios { CommandResult, run_command }
 import ./commands { with_thread }
 import ./comments { Comment }
-import ./made_up { Fragment, said, text_of }
+import ./made_up { Fragment, reply_at, said, text_of }
 import ./old_site { OldSite }
 
 // u1 gives up 甲 at minute 10, and u3 takes it at minute 20.
@@ -18,8 +18,6 @@ fn recover_last(thread: List<Comment>) -> Reply? {
 }
 
 fn parent_of_last(thread: List<Comment>) -> Parent? { recover_last(thread)?.parent }
-
-fn reply_at(at: Int) -> Comment { said(at, "u9", at, "回复 甲：「同意」为什么") }
 
 test "a comment with nothing pasted in front isn't a reply" {
   expect recover_last([said(1, "u1", 1, "同意")]) is none
