@@ -1,6 +1,6 @@
-import server/scenarios { run_command }
+import server/scenarios { CommandResult, run_command }
 import ./commands { with_thread }
-import ./made_up { monologue, three_authors }
+import ./made_up { monologue, said, three_authors }
 
 fn report(records: [Text]) -> Text {
   render(compare(Archive(monologue(records)), Nicknames.parse(three_authors)), records.size)
@@ -68,5 +68,51 @@ test "compare exits with 1 only if the readers differ" with scenarios {
   (words, exit_code) = each(("答", 0), ("答 ", 1))
   with_thread(monologue(["问", "回复 甲：「问」{words}"]), () => {
     expect run_command("compare comments nicknames").exit_code == exit_code
+  })
+}
+
+test "the old reader's faults are reported through nested and overlong quotations" with scenarios {
+  long = "长".repeat(31)
+  thread = [
+    said(1, "u1", 0, "唉……"),
+    said(2, "u2", 1, "回复 甲：「唉……」 怎么了"),
+    said(3, "u1", 2, "回复 乙：「回复 甲：「唉……」 怎么了」没事"),
+    said(4, "u3", 3, "回复 甲：「{long}」好"),
+  ]
+
+  expected = """
+    #2 quotation
+      old: "唉"
+      new: "唉……"
+    #2 clipped
+      old: true
+      new: false
+    #2 words
+      old: "怎么了"
+      new: " 怎么了"
+    #3 quotation
+      old: "回复 甲：「唉"
+      new: "回复 甲：「唉……」 怎么了"
+    #3 clipped
+      old: true
+      new: false
+    #3 words
+      old: "怎么了」没事"
+      new: "没事"
+    #4 nickname
+      old: "甲"
+      new: none
+    #4 quotation
+      old: "{long}"
+      new: none
+    #4 words
+      old: "好"
+      new: "回复 甲：「{long}」好"
+    The readers agree on 1 of 4 comments.
+
+    """
+  with_thread(thread, () => {
+    expect run_command("compare comments nicknames")
+      == CommandResult { exit_code: 1, stdout: expected }
   })
 }

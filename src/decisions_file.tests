@@ -1,6 +1,6 @@
 import server/scenarios { CommandResult, run_command, write_file }
 import ./commands { refusal, run_deciding, with_thread }
-import ./made_up { monologue, said, three_doubts, three_ties }
+import ./made_up { monologue, reply_at, said, three_doubts, three_ties }
 import ./refusals { Refused }
 
 // Neither the ids nor the positions are in order of time.
@@ -114,6 +114,13 @@ test "a bad decisions file is refused by name, and nothing is printed" with scen
     write_file("bad", [0xba, 0xc3])
     expect run_command("trees comments nicknames --decisions bad")
       == refusal(`"bad": it isn't UTF-8 text`)
+  })
+}
+
+test "a second parent column is refused on the header's line, even if it agrees" with scenarios {
+  with_thread([said(1, "u1", 0, "同意"), reply_at(2)], () => {
+    expect run_deciding("doubts", "\nparent,reply,note,note,parent\n1,2,,,1\n")
+      == refusal("decisions: line 2: there's more than one column parent")
   })
 }
 

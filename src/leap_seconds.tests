@@ -3,7 +3,7 @@ import csv
 import time
 import server/scenarios { run_command }
 import ./archive { Archive }
-import ./commands { with_files }
+import ./commands { printed, with_files }
 import ./comments
 import ./made_up { posted, three_authors }
 import ./nicknames { Nicknames }
@@ -155,5 +155,31 @@ test "a nickname that was given up in a leap second is gone by the next" with sc
       "  #1 丁: 同意",
       "  #2 乙 → uncertain (#1 fits, but not its author's nickname): 回复 甲：「同意」为什么？",
     ]
+  })
+}
+
+test "a leap second is found in a table that a spreadsheet saved" with scenarios {
+  export = [
+    posted(1, "u1", "2015-07-01T00:00:00.2Z", "问"),
+    posted(2, "u2", "2015-07-01T00:00:00.2Z", "答"),
+    posted(3, "u3", "2015-07-01T00:01:00Z", "回复 甲：「问」一"),
+    posted(4, "u3", "2015-07-01T00:02:00Z", "回复 乙：「答」二"),
+  ]
+
+  sheet = "\u{feff}note,nickname,since,author,note\r\n"
+    + ",甲,2015-01-01T00:00:00Z,u1,\r\n"
+    + ",,,,\r\n"
+    + "\"闰秒,\r\n改名\",丁,2015-07-01T07:59:60.5+08:00,u1,\r\n"
+    + "\r\n"
+    + ",戊,2015-07-01T00:00:00.5Z,u2,\r\n"
+    + ",乙,2015-01-01T00:00:00Z,u2,\r\n"
+  with_files(export.join(""), sheet, () => {
+    expect run_command("trees comments nicknames") == printed([
+      "answer 1",
+      "  #1 丁: 问",
+      "  #2 戊: 答",
+      "    #4 u3 → #2: 二",
+      "  #3 u3 → uncertain (#1 fits, but not its author's nickname): 回复 甲：「问」一",
+    ])
   })
 }

@@ -2,7 +2,7 @@
 // subject has its own .tests file, and they share the helpers in made_up.tests and commands.tests.
 import server/scenarios { CommandResult, run_command, write_file }
 import ./commands { refusal, run_deciding, with_files, with_thread }
-import ./made_up { three_ties }
+import ./made_up { reply_at, said, three_ties }
 
 const sample_comments: Str = embed "../sample/comments.jsonl"
 const sample_nicknames: Str = embed "../sample/nicknames.csv"
@@ -53,6 +53,14 @@ test "a repeated id is refused by every command, and nothing is printed" with sc
     write_file("twice", sample_comments + sample_comments)
     expect run_command("{each("trees", "doubts", "compare")} twice nicknames")
       == refusal("twice: line 12: there's already a comment 1")
+  })
+}
+
+test "an id can't be used again under another answer" with scenarios {
+  thread = [said(1, "u1", 0, "同意"), reply_at(2), said(1, "u3", 3, "又是一号", answer: 2)]
+  with_thread(thread, () => {
+    expect run_command("compare comments nicknames")
+      == refusal("comments: line 3: there's already a comment 1")
   })
 }
 

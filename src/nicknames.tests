@@ -1,6 +1,6 @@
 import server/scenarios { run_command, write_file }
-import ./commands { refusal, with_thread }
-import ./made_up { minute, said }
+import ./commands { printed, refusal, with_thread }
+import ./made_up { minute, reply_at, said }
 
 // The rows are out of order, and u2 takes the nickname that u1 gave up.
 const table_text = """
@@ -99,5 +99,42 @@ test "the nickname table's unknown columns may share a name, but its own may not
     again = each("author", "since", "nickname")
     write_file("nicknames", "author,since,nickname,{again}\nu1,1970-01-01T00:00:00Z,甲,丁\n")
     expect run_command(command) == refusal("nicknames: two columns have the same name, on line 1")
+  })
+}
+
+test "a reply may use any nickname that was held since the comment, in either width"
+    with scenarios {
+  thread = [
+    said(1, "u1", 0, "同意"),
+    said(2, "u2", 1, "同意"),
+    said(3, "u9", 3, "回复 阿Q:\"同意\" 第一行\n第二行\u{1b}[2J"),
+    said(4, "u9", 6, "回复 阿Ｑ：「同意」哪一位？"),
+    said(5, "u9", 7, "回复 丁：「同意」改名了？"),
+  ]
+
+  changes = """
+    author,since,nickname
+    u1,1970-01-01T00:00:00Z,阿Ｑ
+    u2,1970-01-01T00:00:00Z,乙
+    u1,1970-01-01T00:02:00Z,丁
+    u2,1970-01-01T00:05:00Z,阿Q
+    """
+  with_thread(thread, changes, () => {
+    expect run_command("trees comments nicknames") == printed([
+      "answer 1",
+      "  #1 丁: 同意",
+      `    #3 u9 → #1: 第一行\n第二行\u001b[2J`,
+      "    #5 u9 → #1: 改名了？",
+      "  #2 阿Q: 同意",
+      "  #4 u9 → uncertain (#1, #2 fit equally well): 回复 阿Ｑ：「同意」哪一位？",
+    ])
+  })
+}
+
+test "a nickname that no record could hold is refused, with its line" with scenarios {
+  rows = "author,since,nickname\nu1,2015-01-01T00:00:00Z,甲\nu2,2015-01-01T00:00:00Z,「乙」\n"
+  with_thread([said(1, "u1", 0, "同意"), reply_at(2)], rows, () => {
+    expect run_command("trees comments nicknames")
+      == refusal("nicknames: nickname: can't be empty or hold 「, \" or a line break, on line 3")
   })
 }

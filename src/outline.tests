@@ -2,6 +2,7 @@ import server/scenarios { run_command }
 import ./archive { Archive }
 import ./commands { printed, run_deciding, with_thread }
 import ./made_up { monologue, said, three_authors }
+import ./old_site { OldSite }
 
 test "comments with the same time are shown by id, and neither is the other's parent" {
   thread = [said(2, "u1", 1, "回复 甲：「问」答"), said(1, "u1", 1, "问")]
@@ -90,5 +91,21 @@ test "the outline marks a decided parent that doesn't fit, and shows the quotati
       "      #4 甲 → #3: 不为什么",
       "    #6 丙 → #2 (decided, mismatch; no comment fits): 回复 甲：「原来的话」改了？",
     ])
+  })
+}
+
+test "a chain of 22 is followed to its end, and its last lines are indented alike" with scenarios {
+  var thread = monologue(["接龙"]), changes = "author,since,nickname\n"
+  var expected: List<Text> = ["answer 1", "  #1 楼1: 接龙"]
+  for id in 1..=22 { changes.add("u{id},1970-01-01T00:00:00Z,楼{id}\n") }
+  for id in 2..=22 {
+    thread.push(
+      said(id, "u{id}", id, OldSite.write("楼{id - 1}", thread[id - 2].text, "接", false))
+    )
+    expected.push("  ".repeat(min(id, 20)) + "#{id} 楼{id} → #{id - 1}: 接")
+  }
+
+  with_thread(thread, changes, () => {
+    expect run_command("trees comments nicknames") == printed(expected)
   })
 }

@@ -1,4 +1,6 @@
-import ./made_up { Fragment, text_of }
+import server/scenarios { run_command }
+import ./commands { printed, with_thread }
+import ./made_up { Fragment, said, text_of }
 import ./old_site { OldSite }
 
 fn words_of(record: Str) -> List<Text> { readings(record).map(reading => reading.words) }
@@ -77,4 +79,35 @@ test "the old writer makes the same record from any of its readings" (
     is_mobile = reading.style == :half_width
     expect OldSite.write(reading.nickname, parent, reading.words, is_mobile) == typed
   }
+}
+
+test "the ellipsis tells 30 characters from 31, and look-alikes aren't replies" with scenarios {
+  thirty = "一二三四五六七八九！".repeat(3)
+  narrow = "一二三四五六七八九!".repeat(3)
+  thread = [
+    said(1, "u1", 0, thirty),
+    said(2, "u1", 1, thirty + "完"),
+    said(3, "u2", 2, "回复 甲：「{thirty}」刚好三十"),
+    said(4, "u2", 3, "回复 甲：「{thirty}……」多一个"),
+    said(5, "u3", 4, "回复 甲:\"{narrow}...\" 手机上！"),
+    said(6, "u3", 5, `回复 甲:"好！" 全角的`),
+    said(7, "u3", 6, "回复 甲：「没有关上"),
+  ]
+
+  with_thread(thread, () => {
+    expect run_command("trees comments nicknames --json") == printed([
+      `{"id":1,"answer":1,"author":"u1","kind":"comment","pasted":"",` + "\"words\":\"{thirty}\"}",
+      `{"id":3,"answer":1,"author":"u2","kind":"reply","parent":1,`
+        + "\"pasted\":\"回复 甲：「{thirty}」\",\"words\":\"刚好三十\"}",
+      `{"id":2,"answer":1,"author":"u1","kind":"comment","pasted":"",`
+        + "\"words\":\"{thirty}完\"}",
+      `{"id":4,"answer":1,"author":"u2","kind":"reply","parent":2,`
+        + "\"pasted\":\"回复 甲：「{thirty}……」\",\"words\":\"多一个\"}",
+      `{"id":5,"answer":1,"author":"u3","kind":"reply","parent":2,`
+        + "\"pasted\":\"回复 甲:\\\"{narrow}...\\\" \",\"words\":\"手机上！\"}",
+      `{"id":6,"answer":1,"author":"u3","kind":"comment","pasted":"",`
+        + `"words":"回复 甲:\"好！\" 全角的"}`,
+      `{"id":7,"answer":1,"author":"u3","kind":"comment","pasted":"","words":"回复 甲：「没有关上"}`,
+    ])
+  })
 }
