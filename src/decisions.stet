@@ -6,7 +6,7 @@ import ./archive { Archive, is_quoted_by, quoted_in_one_way }
 import ./comments { Comment }
 import ./nicknames { Nicknames }
 import ./parents { Parent, Reply }
-import ./record
+import ./record { Reading }
 import ./rules { decision_of }
 
 // What an archivist says about a reply.
@@ -40,7 +40,7 @@ pub fn settle(
   stored = archive.comments[at]
   decision =
     decision_from(instruction, recovered.parent, archive.comments, stored) else return recovered
-  decide(recovered, decision, archive.comments, stored)
+  decide(recovered.parent, decision, archive.comments, stored)
 }
 
 // What an instruction comes to for a reply. If it's none, the reply stays as it is.
@@ -61,24 +61,34 @@ fn decision_from(
   :answered(latest)
 }
 
-// Settles a reply that was recovered from `stored`.
-fn decide(recovered: Reply, decision: Decision, comments: [Comment], stored: Comment) -> Reply {
-  proved require recovered.reading.is_reading_of(stored.text)
+// Settles the reply `stored`, about which `finding` is what was found.
+fn decide(finding: Parent, decision: Decision, comments: [Comment], stored: Comment) -> Reply {
+  proved require rules.is_reply(stored)
   proved require rules.is_possible(decision, comments, stored)
   claim rules.is_faithful(result, comments, stored)
-  claim rules.is_decided(result, recovered.parent, decision, comments, stored)
+  claim rules.is_decided(result, finding, decision, comments, stored)
+
+  (doubt, candidates) = finding.doubt_and_candidates()
+  Reply {
+    reading: cut_for(decision, comments, stored),
+    parent: :decided(decision, doubt, candidates),
+  }
+}
+
+fn cut_for(decision: Decision, comments: [Comment], stored: Comment) -> Reading? {
+  proved require rules.is_reply(stored)
+  proved require rules.is_possible(decision, comments, stored)
+  claim rules.cuts_as_decided(result, decision, comments, stored)
+
+  if decision is :plain { return none }
 
   readings = record.readings(stored.text)
-  quoted = match decision {
-    :answered(at) => readings.find_where(reading => is_quoted_by(comments[at], reading))
-    :lost | :plain => none
-  }
-
-  if decision is :answered(at) and quoted is some(reading_at) {
+  if decision is :answered(at)
+      and readings.find_where(reading => is_quoted_by(comments[at], reading)) is some(reading_at) {
     proof quoted_in_one_way(stored.text, comments[at], readings[reading_at])
+    return readings[reading_at]
   }
 
   // With no quoted comment to go by, the shortest quotation takes none of the author's words.
-  (doubt, candidates) = recovered.parent.doubt_and_candidates()
-  Reply { reading: readings[quoted else 0], parent: :decided(decision, doubt, candidates) }
+  readings[0]
 }

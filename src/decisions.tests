@@ -10,7 +10,7 @@ pub fn settle_last(thread: List<Comment>, instruction: Instruction) -> Reply {
     else panic("the last comment is a reply")
 }
 
-fn decide_last(thread: List<Comment>, decision: Decision) -> Reply {
+pub fn decide_last(thread: List<Comment>, decision: Decision) -> Reply {
   settle_last(thread, :exactly(decision))
 }
 
@@ -32,15 +32,15 @@ test "a decided parent decides the cut, whatever its author's nickname or its wi
     said(2, "u2", 2, "好」的！"),
     said(3, "u2", 3, "回复 甲：「好」的!」呢"),
   ]
-  expect decide_last(thread, :answered(0)).reading.words == "的!」呢"
-  expect decide_last(thread, :answered(1)).reading.words == "呢"
+  expect decide_last(thread, :answered(0)).reading?.words == "的!」呢"
+  expect decide_last(thread, :answered(1)).reading?.words == "呢"
 }
 
 test "a decided parent's quotation has an ellipsis only if it's longer than 30 characters" {
   start = "好」".repeat(15)
   reply = said(3, "u2", 3, "回复 甲：「{start}……」呢")
-  expect decide_last([said(1, "u2", 1, start + "!"), reply], :answered(0)).reading.words == "呢"
-  expect decide_last([said(1, "u2", 1, start), reply], :answered(0)).reading.quotation == "好"
+  expect decide_last([said(1, "u2", 1, start + "!"), reply], :answered(0)).reading?.words == "呢"
+  expect decide_last([said(1, "u2", 1, start), reply], :answered(0)).reading?.quotation == "好"
 }
 
 test "if the decided parent is lost or was edited, the shortest quotation is taken" {
@@ -49,7 +49,7 @@ test "if the decided parent is lost or was edited, the shortest quotation is tak
     said(2, "u1", 2, "好」的"),
     said(3, "u2", 3, "回复 甲：「好」的」呢"),
   ]
-  expect decide_last(thread, each(:answered(0), :lost)).reading.words == "的」呢"
+  expect decide_last(thread, each(:answered(0), :lost)).reading?.words == "的」呢"
 }
 
 test "decided replies go under their parent in the usual order, with their branches"

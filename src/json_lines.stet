@@ -2,6 +2,7 @@
 import json { Json }
 import ./comments { Comment, are_ids_of, ids_of }
 import ./parents { Doubt }
+import ./rules
 import ./text_lines
 import ./trees { Node }
 
@@ -16,7 +17,7 @@ pub data Line is Json {
   parent: Int? = none,
   doubt: Doubt? = none,
   candidates: List<Int>? = none,
-  pasted: Text = "",
+  pasted: Text,
   words: Text,
 }
 
@@ -26,11 +27,7 @@ spec fn Line.describes(self, node: Node, comments: [Comment]) -> Bool {
   (@id, @answer) == (stored.id, stored.answer)
     and @author == stored.author
     and @pasted + @words == stored.text
-    and (if node.decision() == :plain {
-      @pasted.is_empty() and @words == stored.text
-    } else {
-      @words == (node.reply?.reading.words else stored.text)
-    })
+    and rules.are_words_of(@words, node.reply, stored)
     and match node.reply?.parent {
       none => @kind == :comment and @parent is none and @doubt is none and @candidates is none
       some(:found(at)) => @kind == :reply
@@ -90,19 +87,15 @@ fn line_of(node: Node, comments: [Comment]) -> Line {
   }
 
   comment = comments[node.at]
-  var line = Line {
+  line = Line {
     id: comment.id,
     answer: comment.answer,
     author: comment.author,
-    words: comment.text,
+    pasted: node.pasted(),
+    words: node.words(comments),
   }
 
   reply = node.reply else return line
-  if not reply.is_plain() {
-    line.pasted = reply.reading.pasted()
-    line.words = reply.reading.words
-  }
-
   match reply.parent {
     :found(at) => Line { ..line, kind: :reply, parent: comments[at].id }
     :uncertain(doubt, positions) => Line {

@@ -30,12 +30,13 @@ spec fn shows_link_and_words(shown: [u8], node: Node, comments: [Comment]) -> Bo
   reply = node.reply else return shown == ": " + stored.text
   match reply.parent {
     :found(at) => at < comments.size
-      and shown == " → #" + signed_decimal(comments[at].id) + ": " + reply.reading.words
+      and reply.reading is some(cut)
+      and shown == " → #" + signed_decimal(comments[at].id) + ": " + cut.words
     :uncertain(_, _) => any why: Text { shown == " → uncertain (" + why + "): " + stored.text }
     :decided(:answered(at), doubt, candidates) => at < comments.size and any why: Text {
       link = " → #" + signed_decimal(comments[at].id)
       if candidates.has(at) and doubt != :wrong_nickname {
-        shown == link + " (decided; " + why + "): " + reply.reading.words
+        reply.reading is some(cut) and shown == link + " (decided; " + why + "): " + cut.words
       } else {
         shown == link + " (decided, mismatch; " + why + "): " + stored.text
       }
@@ -54,6 +55,8 @@ spec fn indented_lines(output: [u8]) -> [[u8]] {
 }
 
 pub fn render(nodes: [Node], comments: [Comment], nicknames: Nicknames) -> Text {
+  proved require every node in nodes { node.is_faithful(comments) }
+
   // Apart from the headings, there's one line for each node, in order. So no text can forge one.
   claim indented_lines(result).size == nodes.size
   claim every index, node in nodes {
@@ -87,6 +90,7 @@ fn add_line(edit output: Text, line: Str) {
 }
 
 fn line_for(node: Node, comments: [Comment], nicknames: Nicknames) -> Text {
+  proved require node.is_faithful(comments)
   claim is_line_for(result, node, comments, nicknames)
   claim result.starts_with(" ") and not result.has('\n')
 
@@ -100,12 +104,13 @@ fn line_for(node: Node, comments: [Comment], nicknames: Nicknames) -> Text {
 }
 
 fn link_and_words(node: Node, comments: [Comment]) -> Text {
+  proved require node.is_faithful(comments)
   claim shows_link_and_words(result, node, comments)
 
   stored = comments[node.at].text
   reply = node.reply else return ": {stored}"
   match reply.parent {
-    :found(at) => " → #{comments[at].id}: {reply.reading.words}"
+    :found(at) => " → #{comments[at].id}: {node.words(comments)}"
     :uncertain(doubt, candidates) => {
       // The quotation stays in, since it's all that shows what this reply was answering.
       " → uncertain ({explain(doubt, ids_of(candidates, comments))}): {stored}"
@@ -115,7 +120,7 @@ fn link_and_words(node: Node, comments: [Comment]) -> Text {
       match decision {
         :answered(at) if doubt == :wrong_nickname or not candidates.has(at) =>
           " → #{comments[at].id} (decided, mismatch; {why}): {stored}"
-        :answered(at) => " → #{comments[at].id} (decided; {why}): {reply.reading.words}"
+        :answered(at) => " → #{comments[at].id} (decided; {why}): {node.words(comments)}"
         :lost => " → lost (decided; {why}): {stored}"
         :plain => " → plain (decided; {why}): {stored}"
       }

@@ -27,10 +27,9 @@ pub fn Parent.doubt_and_candidates(self) -> (Doubt?, List<Size>) {
   }
 }
 
-pub data Reply { reading: Reading, parent: Parent }
-
-// If it is, nothing was pasted, so its reading doesn't say where the author's words begin.
-pub fn Reply.is_plain(self) -> Bool { @parent is :decided(:plain, _, _) }
+// `reading` is where the record is cut. It's none if nothing was pasted, which only a decision of
+// `plain` can say. An output takes its text from `Node.pasted` and `Node.words`.
+pub data Reply { reading: Reading?, parent: Parent }
 
 // Returns none if the comment at this position isn't a reply.
 pub fn recover(archive: Archive, nicknames: Nicknames, reply_at: Size) -> Reply? {
@@ -50,7 +49,7 @@ fn choose(archive: Archive, nicknames: Nicknames, reply_at: Size, readings: [Rea
   spec stored = archive.comments[reply_at]
   spec fits = rules.fits_for(archive.comments, nicknames, reply_at)
   proved require record.are_all_readings(readings, stored.text)
-  claim readings.has(result.reading) and result.parent is not :decided(_, _, _)
+  claim result.reading is some(cut) and readings.has(cut) and result.parent is not :decided(_, _, _)
   claim rules.is_faithful(result, archive.comments, stored)
   claim rules.takes_only_fit(result.parent, fits, archive.comments, stored)
   claim rules.marks_ties(result.parent, fits)

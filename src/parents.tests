@@ -69,19 +69,19 @@ test "a reply that begins with its own quotation doesn't answer itself" {
 
 test "the parent decides where the author's words begin" {
   reply = said(3, "u2", 3, "回复 甲：「好」的」呢")
-  expect recover_last([said(1, "u1", 1, "好"), reply])?.reading.words == "的」呢"
-  expect recover_last([said(1, "u1", 1, "好」的"), reply])?.reading.words == "呢"
-  expect recover_last([said(1, "u1", 1, "好」的"), said(2, "u1", 2, "好"), reply])?.reading.words
+  expect recover_last([said(1, "u1", 1, "好"), reply])?.reading?.words == "的」呢"
+  expect recover_last([said(1, "u1", 1, "好」的"), reply])?.reading?.words == "呢"
+  expect recover_last([said(1, "u1", 1, "好」的"), said(2, "u1", 2, "好"), reply])?.reading?.words
     == "的」呢"
 }
 
 test "reported speech in a lost parent doesn't swallow the author's words" {
   reply = said(3, "u2", 3, OldSite.write("甲", `他说："好"。`, `我看"不好" 吧`, each(false, true)))
-  expect recover_last([reply])?.reading.words == `我看"不好" 吧`
+  expect recover_last([reply])?.reading?.words == `我看"不好" 吧`
 }
 
 test "if nothing fits, the shortest quotation is taken" {
-  expect recover_last([said(3, "u2", 3, "回复 甲：「「「「问」答」吧")])?.reading.words == "答」吧"
+  expect recover_last([said(3, "u2", 3, "回复 甲：「「「「问」答」吧")])?.reading?.words == "答」吧"
 }
 
 // Random texts seldom put an opening and a closing mark close enough, so this tries every mix.
@@ -94,7 +94,8 @@ test "whatever a lost comment ended with, a reply to it keeps all its words" {
         reply = said(3, "u2", 3, OldSite.write("甲", start + last.text, words, is_mobile))
         expect recover_last([reply]) is some(recovered)
           and recovered.parent == :uncertain(:no_match, [])
-          and recovered.reading.words.ends_with(words)
+          and recovered.reading is some(cut)
+          and cut.words.ends_with(words)
       }
     }
   }
@@ -109,7 +110,7 @@ test "words that only look like the mobile site's quotation are the author's own
 test "a mobile quotation can't run on into the author's full-width words" {
   words = `不对，"好" 是反话`
   reply = said(3, "u2", 3, OldSite.write("甲", `他说："好`, words, true))
-  expect recover_last([reply])?.reading.words == words
+  expect recover_last([reply])?.reading?.words == words
   expect parent_of_last([
     said(1, "u1", 1, `他说："好`),
     said(2, "u1", 2, `他说："好" 不对，"好`),

@@ -3,8 +3,9 @@ import json
 import server/scenarios { run_command }
 import ./commands { printed, run_deciding, sheet_header, with_thread }
 import ./comments { Comment }
+import ./decisions { decide_last }
 import ./json_lines { Line }
-import ./made_up { Fragment, monologue, said, text_of }
+import ./made_up { Fragment, monologue, reply_at, said, text_of }
 
 const typed_quotation = "回复 楼上各位，鲁迅说过：「世上本没有路」与大家共勉"
 
@@ -18,6 +19,11 @@ const typed_quotations: List<Comment> = [
 ]
 
 const two_plain = "reply,parent\n1,plain\n4,plain\n5,lost\n"
+
+test "a plain comment keeps no cut that an output could take for its words" {
+  thread = [said(1, "u1", 1, each("同意", "改了")), reply_at(2)]
+  expect decide_last(thread, :plain).reading is none
+}
 
 test "a plain comment has its whole record as its words, and keeps its doubt" with scenarios {
   with_thread(typed_quotations, () => {

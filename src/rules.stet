@@ -18,7 +18,8 @@ pub spec fn is_recovered(
   stored = comments.get(reply_at) else return false
   reply = recovered else return every reading: Reading { not reading.is_reading_of(stored.text) }
   fits = fits_for(comments, nicknames, reply_at)
-  reply.reading.is_reading_of(stored.text)
+  reply.reading is some(cut)
+    and cut.is_reading_of(stored.text)
     and reply.parent is not :decided(_, _, _)
     and is_faithful(reply, comments, stored)
     and takes_only_fit(reply.parent, fits, comments, stored)
@@ -54,14 +55,23 @@ pub spec fn fits_for(comments: [Comment], nicknames: Nicknames, reply_at: Int) -
   range_list(0, comments.size).map(at => fit(comments, nicknames, reply_at, at))
 }
 
-// No character of the record is lost or changed, and a parent is an earlier comment under the same
-// answer.
+// No character of the record is lost or changed, only a plain comment is left uncut, and a parent
+// is an earlier comment under the same answer.
 pub spec fn is_faithful(reply: Reply, comments: [Comment], stored: Comment) -> Bool {
-  reply.reading.spells(stored.text) and match reply.parent {
-    :found(at) => could_be_parent(at, comments, stored)
-    :uncertain(_, _) => true
-    :decided(decision, _, _) => is_possible(decision, comments, stored)
-  }
+  (if reply.reading is some(cut) { cut.spells(stored.text) })
+    and (reply.reading is none) == (decision_of(reply) == :plain)
+    and match reply.parent {
+      :found(at) => could_be_parent(at, comments, stored)
+      :uncertain(_, _) => true
+      :decided(decision, _, _) => is_possible(decision, comments, stored)
+    }
+}
+
+// The words that any output gives a comment. They're the whole record unless it's a reply, or if
+// it's decided as plain, and otherwise they're what follows the cut.
+pub spec fn are_words_of(words: [u8], reply: Reply?, stored: Comment) -> Bool {
+  if reply is none or decision_of(reply) == :plain { return words == stored.text }
+  reply?.reading is some(cut) and words == cut.words
 }
 
 spec fn could_be_parent(at: Size, comments: [Comment], stored: Comment) -> Bool {
@@ -161,19 +171,21 @@ pub spec fn is_decided(
   shown == decision
     and (if finding is :found(at) { doubt is none and candidates == [at] })
     and (if finding is :uncertain(reason, fitting) { doubt == reason and candidates == fitting })
-    and reply.reading.is_reading_of(stored.text)
     and cuts_as_decided(reply.reading, decision, comments, stored)
 }
 
-// The cut is after the decided parent's quotation, whatever the nickname. If the record has no such
-// quotation, the words end with all that the author wrote, however the site came to write it.
-spec fn cuts_as_decided(
-  cut: Reading,
+// A plain comment isn't cut at all. Otherwise the cut is after the decided parent's quotation,
+// whatever the nickname. If the record has no such quotation, the words end with all that the
+// author wrote, however the site came to write it.
+pub spec fn cuts_as_decided(
+  reading: Reading?,
   decision: Decision,
   comments: [Comment],
   stored: Comment,
 ) -> Bool {
-  every written: Reading {
+  if decision is :plain { return reading is none }
+  cut = reading else return false
+  cut.is_reading_of(stored.text) and every written: Reading {
     if written.is_reading_of(stored.text) {
       if quotes_decided(written, decision, comments) {
         cut == written
@@ -247,7 +259,7 @@ pub spec fn keeps_words(reply: Reply, comments: [Comment], stored: Comment) -> B
       every reading: Reading {
         if reading.is_reading_of(stored.text) and quotes(reading, comment) {
           if reply.parent is :uncertain(_, candidates) and candidates.size > 1 {
-            reply.reading.words.ends_with(reading.words)
+            lacks_no_words(reply, reading)
           } else {
             reply.reading == reading
           }
@@ -260,7 +272,7 @@ pub spec fn keeps_words(reply: Reply, comments: [Comment], stored: Comment) -> B
 // Unless nothing fits, what's cut off is a quotation of the parent or of a candidate.
 pub spec fn cuts_at_a_candidate(reply: Reply, comments: [Comment]) -> Bool {
   reply.parent is :uncertain(:no_match, _)
-    or any at, comment in comments { names(reply.parent, at) and quotes(reply.reading, comment) }
+    or any at, comment in comments { names(reply.parent, at) and cuts_after(reply, comment) }
 }
 
 // A lost comment may have said anything. So however the site came to write this record, the words
@@ -268,9 +280,19 @@ pub spec fn cuts_at_a_candidate(reply: Reply, comments: [Comment]) -> Bool {
 pub spec fn keeps_words_if_nothing_fits(reply: Reply, stored: Comment) -> Bool {
   if reply.parent is :uncertain(:no_match, _) {
     every written: Reading {
-      if written.is_reading_of(stored.text) { reply.reading.words.ends_with(written.words) }
+      if written.is_reading_of(stored.text) { lacks_no_words(reply, written) }
     }
   }
+}
+
+// Whether what's cut off is a quotation of this comment.
+spec fn cuts_after(reply: Reply, comment: Comment) -> Bool {
+  reply.reading is some(cut) and quotes(cut, comment)
+}
+
+// Whether what follows the cut ends with all that the author wrote, if the site stored `written`.
+spec fn lacks_no_words(reply: Reply, written: Reading) -> Bool {
+  reply.reading is some(cut) and cut.words.ends_with(written.words)
 }
 
 // Whether the comment at `at` is the parent or a candidate.
@@ -314,8 +336,8 @@ pub proof fn nobody_is_misplaced(
     comments[reply_at].posted,
   )
   claim recovered is some(reply) and match reply.parent {
-    :found(found) => found == at and reply.reading.words == written.words
-    :uncertain(_, candidates) => candidates.has(at) and reply.reading.words.ends_with(written.words)
+    :found(found) => found == at and reply.reading?.words == written.words
+    :uncertain(_, candidates) => candidates.has(at) and lacks_no_words(reply, written)
     :decided(_, _, _) => false
   }
 
@@ -323,8 +345,8 @@ pub proof fn nobody_is_misplaced(
   prove fits_for(comments, nicknames, reply_at)[at] == 2
 }
 
-// The same harm, from a decision. If it's right, or says `lost`, the author loses none of their
-// words. Nor do they if it names a comment that the record doesn't quote.
+// The same harm, from a decision. If it's right, or says `lost` or `plain`, the author loses none
+// of their words. Nor do they if it names a comment that the record doesn't quote.
 pub proof fn right_decision_keeps_words(
   reply: Reply,
   finding: Parent,
@@ -332,12 +354,14 @@ pub proof fn right_decision_keeps_words(
   comments: [Comment],
   stored: Comment,
   written: Reading,
+  words: [u8],
 ) {
   require is_decided(reply, finding, decision, comments, stored), written.is_reading_of(stored.text)
+  require are_words_of(words, reply, stored)
   claim if decision is :answered(at) and at < comments.size and quotes(written, comments[at]) {
-    reply.reading.words == written.words
+    words == written.words
   }
 
-  claim reply.reading.words.ends_with(written.words)
-    or decision is :answered(at) and at < comments.size and quotes(reply.reading, comments[at])
+  claim words.ends_with(written.words)
+    or decision is :answered(at) and at < comments.size and cuts_after(reply, comments[at])
 }

@@ -122,10 +122,10 @@ test "a reply gets its real parent and words, unless another comment could have 
     expect possible.has(truth.parent)
     if possible.size == 1 {
       expect reply.parent == :found(truth.parent)
-      expect reply.reading.words == truth.words
+      expect reply.reading?.words == truth.words
     } else {
       expect reply.parent is :uncertain(:tie, candidates) and candidates.sorted() == possible
-      expect reply.reading.words.ends_with(truth.words)
+      expect reply.reading is some(cut) and cut.words.ends_with(truth.words)
     }
   }
 }
@@ -254,7 +254,8 @@ fn Export.check(self) -> List<Doubt> {
   for node in nodes {
     expect (node.reply is none) == (expected[node.at] is none)
     (some(reply), some(truth)) = (node.reply, @posts[node.at].truth) else continue
-    expect reply.reading.pasted() + reply.reading.words == comments[node.at].text
+    words = node.words(comments)
+    expect node.pasted() + words == comments[node.at].text
     var suspects = List<Size>()
     match reply.parent {
       :found(at) => {
@@ -270,11 +271,11 @@ fn Export.check(self) -> List<Doubt> {
     }
 
     // The rest is judged by what really happened, and not by what the files show.
-    if suspects.is_empty() { expect reply.reading.words.ends_with(truth.words) }
+    if suspects.is_empty() { expect words.ends_with(truth.words) }
     real = @posts.find_where(post => post.comment.id == truth.parent) else continue
     expect suspects.has(real) or @authors_with_gaps.has(comments[real].author)
-    if suspects == [real] { expect reply.reading.words == truth.words }
-    if suspects.has(real) { expect reply.reading.words.ends_with(truth.words) }
+    if suspects == [real] { expect words == truth.words }
+    if suspects.has(real) { expect words.ends_with(truth.words) }
   }
 
   doubts
@@ -374,14 +375,16 @@ fn Export.expected_latest(self, reply_at: Size) -> Size? {
 fn Export.check_cut(self, reply_at: Size, decision: Decision, words: Str) {
   reply = @posts[reply_at].comment
   truth = @posts[reply_at].truth else panic("only replies are decided")
-  if decision is :answered(at)
+  if decision is :plain {
+    expect words == reply.text
+  } else if decision is :answered(at)
       and could_write(reply, truth.nickname, @posts[at].comment, truth.is_mobile) {
     pasted = OldSite.write(truth.nickname, @posts[at].comment.text, "", truth.is_mobile)
     expect reply.text.first_chars(pasted.char_count()) + words == reply.text
     if @posts[at].comment.id == truth.parent { expect words == truth.words }
   } else {
     alone = parents.recover(Archive([reply]), Nicknames([]), 0)
-    expect alone?.parent == :uncertain(:no_match, []) and alone?.reading.words == words
+    expect alone?.parent == :uncertain(:no_match, []) and alone?.reading?.words == words
     expect words.ends_with(truth.words)
   }
 }
@@ -435,8 +438,8 @@ fn Export.check_decisions(self, seed: u32, guessed: [Size] = []) -> List<Doubt?>
 
     expected[node.at] = :decided(decision, doubt, candidates)
     expect reply.parent == expected[node.at]
-    expect reply.reading.pasted() + reply.reading.words == comments[node.at].text
-    @check_cut(node.at, decision, reply.reading.words)
+    expect after.pasted() + after.words(comments) == comments[node.at].text
+    @check_cut(node.at, decision, after.words(comments))
     settled.push(doubt)
   }
 
@@ -444,8 +447,8 @@ fn Export.check_decisions(self, seed: u32, guessed: [Size] = []) -> List<Doubt?>
 
   lines = outline.render(nodes, comments, nicknames).lines().filter(line => line.starts_with(" "))
   for index, node in nodes {
-    if node.reply is some(reply) and decided.get(node.at) is some(:answered(at)) {
-      @check_line(node.at, at, reply.reading.words, lines[index])
+    if decided.get(node.at) is some(:answered(at)) {
+      @check_line(node.at, at, node.words(comments), lines[index])
     }
   }
 

@@ -17,6 +17,18 @@ pub spec fn Node.is_faithful(self, comments: [Comment]) -> Bool {
 
 pub spec fn Node.decision(self) -> Decision? { rules.decision_of(@reply) }
 
+// What the site put in front of the author's words, if anything.
+pub fn Node.pasted(self) -> Text { @reply?.reading.map(reading => reading.pasted()) else "" }
+
+// What the author wrote. Every output of the trees takes the words from here.
+pub fn Node.words(self, comments: [Comment]) -> Str {
+  claim if @is_faithful(comments) {
+    rules.are_words_of(result, @reply, comments[@at]) and @pasted() + result == comments[@at].text
+  }
+
+  if @reply is some(reply) and reply.reading is some(cut) { cut.words } else { comments[@at].text }
+}
+
 spec fn places_of(nodes: [Node]) -> [Place] {
   nodes.map(node => Place { at: node.at, depth: node.depth })
 }
