@@ -1,9 +1,10 @@
 import server/scenarios { CommandResult, run_command }
 import ./commands { with_thread }
 import ./made_up { monologue, said, three_authors }
+import ./nickname_table
 
 fn report(records: [Text]) -> Text {
-  render(compare(Archive(monologue(records)), Nicknames.parse(three_authors)), records.size)
+  render(compare(Archive(monologue(records)), nickname_table.parse(three_authors)), records.size)
 }
 
 test "the readers agree on ordinary replies" {

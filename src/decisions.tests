@@ -2,12 +2,17 @@
 import server/scenarios
 import ./commands { printed, run_deciding, with_thread }
 import ./made_up { reply_at, said, three_authors, three_ties }
+import ./nickname_table
 
 // Settles the last comment of a thread.
 pub fn settle_last(thread: List<Comment>, instruction: Instruction) -> Reply {
   last = thread.size - 1
-  settle(Archive(thread), Nicknames.parse(three_authors), Map.of_pairs([(last, instruction)]), last)
-    else panic("the last comment is a reply")
+  settle(
+    Archive(thread),
+    nickname_table.parse(three_authors),
+    Map.of_pairs([(last, instruction)]),
+    last,
+  ) else panic("the last comment is a reply")
 }
 
 pub fn decide_last(thread: List<Comment>, decision: Decision) -> Reply {

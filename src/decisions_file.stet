@@ -1,6 +1,7 @@
 // Reads the CSV in which an archivist says what replies answered.
 import csv
 import ./comments { Comment }
+import ./csv_header
 import ./decisions { Instruction }
 import ./judging { Entry }
 import ./refusals { InvalidRow }
@@ -14,7 +15,7 @@ pub fn parse(file: Str, comments: [Comment]) -> Map<Size, Instruction> {
   judging.resolve(entries_in(file), comments)
 }
 
-// `csv.named_reader` would refuse two columns of notes that have the same name.
+// The cells are taken as they're written, so this needs no decoder, unlike the nickname table.
 fn entries_in(file: Str) -> List<Entry> {
   var reader = csv.reader(file, ',')
   header: List<Text> = if next_row(edit reader) { reader.row } else { [] }
@@ -45,10 +46,9 @@ fn next_row(edit reader: csv.Reader) -> Bool {
 }
 
 fn column_named(name: Str, header: [Text], line_number: Int) -> Size {
-  column = header.find(name) else fail InvalidRow { line_number, problem: :missing_column(name) }
-  if header[column + 1..].has(name) {
-    fail InvalidRow { line_number, problem: :repeated_column(name) }
+  match csv_header.locate(name, header) {
+    :once(at) => at
+    :missing => fail InvalidRow { line_number, problem: :missing_column(name) }
+    :repeated => fail InvalidRow { line_number, problem: :repeated_column(name) }
   }
-
-  column
 }

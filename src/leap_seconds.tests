@@ -6,7 +6,7 @@ import ./archive { Archive }
 import ./commands { printed, with_files }
 import ./comments
 import ./made_up { posted, three_authors }
-import ./nicknames { Nicknames }
+import ./nickname_table
 import ./parents
 
 fn table_of(since: Str) -> Text { "author,since,nickname\nu1,{since},甲\n" }
@@ -15,7 +15,7 @@ fn in_export(written: Str) -> Moment { comments.parse(posted(1, "u1", written, "
 
 // Whether the table reads this time as just that moment.
 fn is_in_table(written: Str, moment: Moment) -> Bool {
-  names = Nicknames.parse(table_of(written))
+  names = nickname_table.parse(table_of(written))
   names.was_called("u1", "甲", moment, moment)
     and not names.was_called("u1", "甲", moment - 1us, moment - 1us)
 }
@@ -61,7 +61,7 @@ test "no reply gets a parent that was posted at its own time or later" {
   (comment, reply) = (in_order[first], in_order[second])
   export = posted(1, "u1", spelled(comment.0, comment.1, comment.2, each(0, 480)), "问")
     + posted(2, "u1", spelled(reply.0, reply.1, reply.2, each(0, -210)), "回复 甲：「问」答")
-  names = Nicknames.parse(table_of("2015-01-01T00:00:00Z"))
+  names = nickname_table.parse(table_of("2015-01-01T00:00:00Z"))
   if parents.recover(Archive(comments.parse(export)), names, 1)?.parent == :found(0) {
     expect first < second
   }
@@ -101,13 +101,14 @@ test "the table takes more spellings than the export" {
 test "a 60th second is refused unless it ends June or December in UTC" {
   written = each("2015-06-29T23:59:60Z", "2015-06-30T23:59:60+08:00", "2015-06-30T23:59:61Z")
   expect in_export(written) fails comments.InvalidLine { problem: :malformed(_), .. }
-  expect Nicknames.parse(table_of(written)) fails csv.RecordError { .. }
+  expect nickname_table.parse(table_of(written)) fails csv.RecordError { .. }
 }
 
 test "only the row with the leap second moves, whatever blank rows there are" {
   rows = ["u1,2015-07-01T00:00:00Z,甲", "u2,2015-06-30T23:59:60Z,甲", "u3,2015-07-01T00:00:00Z,甲"]
   blank = each("", "\n", ",,\n", `"","",""` + "\n")
-  names = Nicknames.parse("author,since,nickname\n" + rows.map(row => "{blank}{row}\n").join(""))
+  names =
+    nickname_table.parse("author,since,nickname\n" + rows.map(row => "{blank}{row}\n").join(""))
   (author, last) = (each("u1", "u2", "u3"), utc("2015-06-30T23:59:59.999999Z"))
   expect names.was_called(author, "甲", last, last) == (author == "u2")
 }

@@ -8,6 +8,7 @@ import ./comparison
 import ./decisions { Instruction }
 import ./decisions_file
 import ./json_lines
+import ./nickname_table
 import ./nicknames { Nicknames }
 import ./outline
 import ./refusals { InvalidRow, Refused }
@@ -51,7 +52,7 @@ fn read_archive(file: cli.File) -> Archive {
 
 fn read_nicknames(file: cli.File) -> Nicknames {
   text = read_text(file)
-  Nicknames.parse(text) catch e { fail Failure(system.unquoted_line("{file}: {e}")) }
+  nickname_table.parse(text) catch e { fail Failure(system.unquoted_line("{file}: {e}")) }
 }
 
 fn read_instructions(given: cli.File?, archive: Archive) -> Map<Size, Instruction> {

@@ -1,15 +1,12 @@
-// The table of nickname changes.
-import csv
-import system
-import ./leap_seconds
+// Who had which nickname, and when. nickname_table.stet reads the changes from their file.
 import ./record
 import ./width
 
-type Nickname = Text where record.is_nickname(it), "can't be empty or hold 「, \" or a line break"
+pub type Nickname = Text
+  where record.is_nickname(it), "can't be empty or hold 「, \" or a line break"
 
 // An author took a nickname at this moment, and kept it until their next change.
 pub data Change { author: Text, since: Moment, nickname: Nickname }
-Change is csv.Csv
 
 pub type Nicknames {
   pub readonly rows: ProofOnly<List<Change>>,
@@ -30,59 +27,24 @@ pub type Nicknames {
   }
 
 // The changes may be in any order.
-pub fn Nicknames.new(changes: [Change]) -> Nicknames {
-  claim result.rows == changes
+pub fn Nicknames.new(take changes: List<Change>) -> Nicknames {
+  claim result.rows == old changes
 
   var holders = Map<List<Char>, Set<Text>>()
   for change in changes {
     holders.get_or_insert(width.narrow(change.nickname), Set()).add(change.author)
   }
 
-  by_author = changes.group_by(change => change.author)
-  Nicknames { rows: proof_only(changes), by_author, holders }
-}
+  // `group_by` would copy each change.
+  spec given = changes
+  var by_author = Map<Text, List<Change>>()
+  for at, change in take changes {
+    invariant every row in given[..at] { by_author.get(row.author) is some(own) and own.has(row) }
 
-data WrittenTime { since: Text }
-WrittenTime is csv.Csv
-
-// Columns that aren't used may share a name. By default, a row would be limited to 1 MiB.
-const table_options = csv.Options {
-  header_rules: csv.HeaderRules { duplicate_names: :first },
-  max_row_bytes: system.no_limit,
-}
-
-fn refuse_repeated_columns(table_text: Str) {
-  var reader = csv.reader(table_text, ',')
-  if not reader.next() { return }
-  if csv.column_names<Change>().any(used => reader.row.count(name => name == used) > 1) {
-    fail csv.ParseError { line: reader.line, kind: :duplicate_column }
-  }
-}
-
-pub fn Nicknames.parse(table_text: Str) -> Nicknames {
-  // Each row is kept as it was decoded, unless it's moved to just before the second that it was in.
-  claim if succeeds {
-    any csv.decode_with<Change>(text, _, _, _) returned rows {
-      text == table_text and result.rows.size == rows.size and every at, row in rows {
-        result.rows[at] == row
-          or result.rows[at] == Change { ..row, since: row.since.round_down(1s) - 1us }
-      }
-    }
+    by_author.get_or_insert(change.author, []).push(change)
   }
 
-  refuse_repeated_columns(table_text)
-  changes = csv.decode_with<Change>(table_text, table_options)
-  if not changes.any(change => leap_seconds.could_be_one(change.since)) {
-    return Nicknames(changes)
-  }
-
-  // A blank row such as `,,` is skipped as a Change, but not as a WrittenTime.
-  written =
-    csv.decode_with<WrittenTime>(table_text, table_options).filter(row => not row.since.is_empty())
-  Nicknames(List.filled_by(changes.size, at => Change {
-    ..changes[at],
-    since: leap_seconds.corrected(changes[at].since, written[at].since),
-  }))
+  Nicknames { rows: proof_only(given), by_author, holders }
 }
 
 // Whether a row is in force at a moment. At the moment of a change, both nicknames are.

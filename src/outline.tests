@@ -2,11 +2,12 @@ import server/scenarios { run_command }
 import ./archive { Archive }
 import ./commands { printed, run_deciding, with_thread }
 import ./made_up { monologue, said, three_authors }
+import ./nickname_table
 import ./old_site { OldSite }
 
 test "comments with the same time are shown by id, and neither is the other's parent" {
   thread = [said(2, "u1", 1, "回复 甲：「问」答"), said(1, "u1", 1, "问")]
-  names = Nicknames.parse(three_authors)
+  names = nickname_table.parse(three_authors)
   expect render(trees.rebuild(Archive(thread), names), thread, names).lines() == [
     "answer 1",
     "  #1 甲: 问",
@@ -16,13 +17,13 @@ test "comments with the same time are shown by id, and neither is the other's pa
 
 test "indentation stops growing at 20 levels" {
   node = Node { at: 0, depth: each(19, 20, 1000), reply: none }
-  expect render([node], [said(1, "u1", 1, "问")], Nicknames.parse(three_authors))
+  expect render([node], [said(1, "u1", 1, "问")], nickname_table.parse(three_authors))
     == "answer 1\n{" ".repeat(40)}#1 甲: 问\n"
 }
 
 test "candidates are listed by id, whatever order the export has them in" {
   thread = [said(10, "u1", 1, "问"), said(9, "u1", 1, "问"), said(11, "u1", 1, "回复 甲：「问」答")]
-  names = Nicknames.parse(three_authors)
+  names = nickname_table.parse(three_authors)
   expect render(trees.rebuild(Archive(thread), names), thread, names).lines()[3]
     == "  #11 甲 → uncertain (#9, #10 fit equally well): 回复 甲：「问」答"
 }
@@ -37,7 +38,7 @@ test "a decided reply is marked, and takes its branch with it" {
     "回复 甲：「问」再答",
   ])
 
-  names = Nicknames.parse(three_authors)
+  names = nickname_table.parse(three_authors)
   nodes = trees.rebuild(Archive(thread), names, Map.of_pairs([
     (2, :exactly(:answered(1))),
     (5, :exactly(:lost)),

@@ -2,6 +2,7 @@ import server/scenarios { CommandResult, run_command }
 import ./commands { with_thread }
 import ./comments { Comment }
 import ./made_up { Fragment, reply_at, said, text_of }
+import ./nickname_table
 import ./old_site { OldSite }
 
 // u1 gives up 甲 at minute 10, and u3 takes it at minute 20.
@@ -14,7 +15,7 @@ const table_text = """
   """
 
 fn recover_last(thread: List<Comment>) -> Reply? {
-  recover(Archive(thread), Nicknames.parse(table_text), thread.size - 1)
+  recover(Archive(thread), nickname_table.parse(table_text), thread.size - 1)
 }
 
 fn parent_of_last(thread: List<Comment>) -> Parent? { recover_last(thread)?.parent }
