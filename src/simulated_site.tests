@@ -12,13 +12,13 @@ import ./nicknames { Change, Nicknames }
 import ./old_site { OldSite }
 import ./outline
 import ./parents { Doubt, Parent }
-import ./trees
+import ./trees { Node }
 import ./worksheet
 
 type Author = u1 | u2 | u3
 
 table Nickname | text: Str {
-  plain        | "甲"
+  ordinary     | "甲"
   wide         | "阿Ｑ"
   narrow       | "阿Q"
 }
@@ -37,7 +37,7 @@ type Site { now: Moment, posts: List<Post> = [], changes: List<Change> = [] }
 
 fn Site.new() -> Site {
   var site = Site { now: minute(0) }
-  for author in Author.all { site.apply(:rename(author, :plain)) }
+  for author in Author.all { site.apply(:rename(author, :ordinary)) }
   site.apply(:post(:u1, 1, [:word]))
   site
 }
@@ -303,15 +303,16 @@ fn random_event(edit rng: random.Rng) -> Event {
   Event { step, is_simultaneous: rng.below(2) == 0, is_lost: rng.below(4) == 0 }
 }
 
+// What's left of a hundred sites that each had 25 random events.
+fn busy_exports(edit rng: random.Rng) -> List<Export> {
+  List.filled_by(100, seed => Export(List.filled_by(25, _ => random_event(edit rng)), u32(seed)))
+}
+
 // Generated inputs might stop reaching a doubt, and nobody would notice.
 test "busy sites with losses reach every kind of doubt, many times" {
   set_time_limit(120s)
-  var rng = random.new(1), doubts = List<Doubt>()
-  for seed in 0..100 {
-    events = List.filled_by(25, _ => random_event(edit rng))
-    doubts.append(Export(events, u32(seed)).check())
-  }
-
+  var rng = random.new(1)
+  doubts = busy_exports(edit rng).flat_map(export => export.check())
   for doubt in Doubt.all { expect doubts.count(each => each == doubt) >= 20 }
 }
 
@@ -346,6 +347,22 @@ fn Export.cell_for(self, decision: Decision?) -> Text {
     some(:plain) => "plain"
     none => ""
   }
+}
+
+// The decisions file, which has a row for every post.
+fn Export.file_for(self, decided: Map<Size, Decision>, guessed: [Size]) -> Text {
+  var file = "reply,parent\n"
+  for at, id in @ids {
+    cell: Text = if guessed.has(at) { "latest" } else { @cell_for(decided.get(at)) }
+    file.add("{id},{cell}\n")
+  }
+
+  file
+}
+
+fn Export.trees_with(self, file: Str) -> List<Node> {
+  comments = @comments()
+  trees.rebuild(Archive(comments), Nicknames(@rows), decisions_file.parse(file, comments))
 }
 
 fn Export.expected_candidates(self, reply_at: Size) -> List<Size> {
@@ -400,69 +417,98 @@ fn Export.check_line(self, reply_at: Size, parent_at: Size, words: Str, line: St
   expect line.ends_with("): " + escaped(if fits { words } else { reply.text }))
 }
 
-// Checks the trees and the worksheet with some decisions, and returns the doubts that were settled.
-// The replies at the positions in `guessed` get `latest`.
-fn Export.check_decisions(self, seed: u32, guessed: [Size] = []) -> List<Doubt?> {
-  var rng = random.new(seed), file = "reply,parent\n"
-  var decided = @some_decisions(edit rng)
+// An export, what an archivist decided about it, and its trees without and with those decisions.
+data Round { export: Export, decided: Map<Size, Decision>, before: List<Node>, after: List<Node> }
+
+// The replies at the positions in `guessed` get `latest`, and `decided` has what it should come to.
+fn Round.new(export: Export, seed: u32, guessed: [Size] = []) -> Round {
+  var rng = random.new(seed)
+  var decided = export.some_decisions(edit rng)
   for at in guessed {
     _ = decided.swap_remove(at)
-    if @expected_latest(at) is some(latest) { decided[at] = :answered(latest) }
+    if export.expected_latest(at) is some(latest) { decided[at] = :answered(latest) }
   }
 
-  for at, id in @ids {
-    cell: Text = if guessed.has(at) { "latest" } else { @cell_for(decided.get(at)) }
-    file.add("{id},{cell}\n")
+  before = trees.rebuild(Archive(export.comments()), Nicknames(export.rows))
+  Round { export, decided, before, after: export.trees_with(export.file_for(decided, guessed)) }
+}
+
+// Each post's parent as it was found, but marked with any decision about it.
+fn Round.expected_parents(self) -> List<Parent?> {
+  var expected: List<Parent?> = List.filled(@export.posts.size, none)
+  for node in @before {
+    expected[node.at] = match (@decided.get(node.at), node.reply?.parent) {
+      (none, finding) => finding
+      (some(decision), some(:found(at))) => :decided(decision, none, [at])
+      (some(decision), some(:uncertain(doubt, fitting))) => :decided(decision, doubt, fitting)
+      else => panic("only undecided replies are decided")
+    }
   }
 
-  (comments, nicknames) = (@comments(), Nicknames(@rows))
-  archive = Archive(comments)
-  nodes = trees.rebuild(archive, nicknames, decisions_file.parse(file, comments))
+  expected
+}
 
-  var expected: List<Parent?> = List.filled(comments.size, none)
+// The doubt that each decided reply had, which is none if its parent had been found.
+fn Round.settled_doubts(self) -> List<Doubt?> {
   var settled = List<Doubt?>()
-  for node in trees.rebuild(archive, nicknames) {
-    after = nodes.first_where(each => each.at == node.at) else panic("a comment is missing")
-    expected[node.at] = node.reply?.parent
-    decision = decided.get(node.at) else {
-      expect after.reply == node.reply
-      continue
-    }
-
-    (some(before), some(reply)) = (node.reply, after.reply) else panic("it's no longer a reply")
-    (doubt, candidates): (Doubt?, List<Size>) = match before.parent {
-      :found(at) => (none, [at])
-      :uncertain(reason, fitting) => (reason, fitting)
-      :decided(_, _, _) => panic("nothing was decided")
-    }
-
-    expected[node.at] = :decided(decision, doubt, candidates)
-    expect reply.parent == expected[node.at]
-    expect after.pasted() + after.words(comments) == comments[node.at].text
-    @check_cut(node.at, decision, after.words(comments))
-    settled.push(doubt)
+  for parent in @expected_parents() {
+    if parent is some(:decided(_, doubt, _)) { settled.push(doubt) }
   }
 
-  expect nodes.map(node => (Int(node.at), Int(node.depth))) == @outline(expected, none, 0)
+  settled
+}
 
-  lines = outline.render(nodes, comments, nicknames).lines().filter(line => line.starts_with(" "))
-  for index, node in nodes {
-    if decided.get(node.at) is some(:answered(at)) {
-      @check_line(node.at, at, node.words(comments), lines[index])
+fn Round.check(self) {
+  @check_replies()
+  @check_order()
+  @check_outline()
+  @check_worksheet()
+}
+
+// A decided reply is marked and cut as its decision says, and nothing else changes.
+fn Round.check_replies(self) {
+  (comments, expected) = (@export.comments(), @expected_parents())
+  for before in @before {
+    after = @after.first_where(node => node.at == before.at) else panic("a comment is missing")
+    if @decided.get(after.at) is some(decision) {
+      expect after.reply?.parent == expected[after.at]
+      expect after.pasted() + after.words(comments) == comments[after.at].text
+      @export.check_cut(after.at, decision, after.words(comments))
+    } else {
+      expect after.reply == before.reply
     }
   }
+}
 
+fn Round.check_order(self) {
+  expect @after.map(node => (Int(node.at), Int(node.depth)))
+    == @export.outline(@expected_parents(), none, 0)
+}
+
+fn Round.check_outline(self) {
+  comments = @export.comments()
+  shown = outline.render(@after, comments, Nicknames(@export.rows))
+  lines = shown.lines().filter(line => line.starts_with(" "))
+  for index, node in @after {
+    if @decided.get(node.at) is some(:answered(at)) {
+      @export.check_line(node.at, at, node.words(comments), lines[index])
+    }
+  }
+}
+
+// The worksheet lists the uncertain and decided replies, and giving it back changes nothing.
+fn Round.check_worksheet(self) {
+  comments = @export.comments()
   var listed = List<Size>()
-  for at, parent in expected {
+  for at, parent in @expected_parents() {
     if parent is some(:uncertain(_, _) | :decided(_, _, _)) { listed.push(at) }
   }
 
-  listed.sort_by(at => (comments[at].answer, comments[at].posted, @ids[at]))
-  sheet = worksheet.render(nodes, comments)
+  listed.sort_by(at => (comments[at].answer, comments[at].posted, comments[at].id))
+  sheet = worksheet.render(@after, comments)
   expect csv.rows(sheet, ',')[1..].map(row => "{row[0]},{row[1]}")
-    == listed.map(at => "{@ids[at]},{@cell_for(decided.get(at))}")
-  expect trees.rebuild(archive, nicknames, decisions_file.parse(sheet, comments)) == nodes
-  settled
+    == listed.map(at => "{comments[at].id},{@export.cell_for(@decided.get(at))}")
+  expect @export.trees_with(sheet) == @after
 }
 
 test "right or wrong, decisions change just their own replies, and survive the worksheet" (
@@ -470,15 +516,16 @@ test "right or wrong, decisions change just their own replies, and survive the w
   seed: u32,
 ) {
   set_time_limit(120s)
-  _ = Export(events, seed).check_decisions(seed)
+  Round(Export(events, seed), seed).check()
 }
 
 test "decisions on busy sites settle every kind of doubt, and overrule found parents" {
   set_time_limit(120s)
   var rng = random.new(2), settled = List<Doubt?>()
-  for seed in 0..100 {
-    events = List.filled_by(25, _ => random_event(edit rng))
-    settled.append(Export(events, u32(seed)).check_decisions(u32(seed)))
+  for seed, export in busy_exports(edit rng) {
+    round = Round(export, u32(seed))
+    round.check()
+    settled.append(round.settled_doubts())
   }
 
   for doubt in Doubt.all { expect settled.count(each => each == doubt) >= 10 }
@@ -502,16 +549,15 @@ test "latest does what the model's most recent candidate would, among other deci
   set_time_limit(120s)
   var rng = random.new(seed)
   export = Export(events, seed)
-  _ = export.check_decisions(seed, export.some_replies(edit rng))
+  Round(export, seed, export.some_replies(edit rng)).check()
 }
 
 test "latest on busy sites meets every kind of doubt, and candidates that share a time" {
   set_time_limit(120s)
   var rng = random.new(3), doubts = List<Doubt?>(), passed_over = 0, chosen_by_id = 0
-  for seed in 0..100 {
-    export = Export(List.filled_by(25, _ => random_event(edit rng)), u32(seed))
+  for seed, export in busy_exports(edit rng) {
     guessed = export.some_replies(edit rng)
-    _ = export.check_decisions(u32(seed), guessed)
+    Round(export, u32(seed), guessed).check()
 
     for at in guessed {
       doubts.push(
