@@ -67,8 +67,8 @@ pub spec fn is_faithful(reply: Reply, comments: [Comment], stored: Comment) -> B
     }
 }
 
-// The words that any output gives a comment. They're the whole record unless it's a reply, or if
-// it's decided as plain, and otherwise they're what follows the cut.
+// An ordinary comment's words are its whole record, and so are those of one that's decided as
+// plain. Any other reply's are what follows its cut.
 pub spec fn are_words_of(words: [u8], reply: Reply?, stored: Comment) -> Bool {
   if reply is none or decision_of(reply) == :plain { return words == stored.text }
   reply?.reading is some(cut) and words == cut.words
