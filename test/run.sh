@@ -10,7 +10,7 @@ python3 -B "$sample/make_up.py" | diff - "$sample/comments.jsonl"
 grep -qxF '        #4 阿Ｑ → #3: 明明就是！' out
 test "$(grep -c uncertain out)" = 2
 
-# The round that README.md shows.
+# A round of the worksheet that also overrules a found parent, and one with `latest`.
 "$PROGRAM" doubts "$sample/comments.jsonl" "$sample/nicknames.csv" | sed 's/^10,,/10,9,/' > sheet.csv
 echo '8,lost,,,,' >> sheet.csv
 "$PROGRAM" trees "$sample/comments.jsonl" "$sample/nicknames.csv" --decisions sheet.csv > out
